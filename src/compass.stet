@@ -1,0 +1,62 @@
+// Directions, and what each one says about the cells at the two ends of an exit.
+
+// Columns count eastward, rows southward and floors upward.
+pub type Axis = column | row | floor
+
+pub type Sign = Int where -1 <= it <= 1
+
+pub table Direction | short: Str | columns: Sign | rows: Sign | floors: Sign {
+  north             | "N"        | 0             | -1         | 0
+  northeast         | "NE"       | 1             | -1         | 0
+  east              | "E"        | 1             | 0          | 0
+  southeast         | "SE"       | 1             | 1          | 0
+  south             | "S"        | 0             | 1          | 0
+  southwest         | "SW"       | -1            | 1          | 0
+  west              | "W"        | -1            | 0          | 0
+  northwest         | "NW"       | -1            | -1         | 0
+  up                | "U"        | 0             | 0          | 1
+  down              | "D"        | 0             | 0          | -1
+}
+
+// Reads a name or its initials in any case, such as "north", "NE" or "South-West".
+pub fn Direction.read(text: Str) -> Direction? {
+  word = text.replace("-", "").replace(" ", "")
+  for direction in Direction.all {
+    if word.equals_no_case_ascii(direction.name) or word.equals_no_case_ascii(direction.short) {
+      return direction
+    }
+  }
+
+  none
+}
+
+pub fn Direction.along(self, axis: Axis) -> Sign {
+  match axis {
+    :column => @columns
+    :row => @rows
+    :floor => @floors
+  }
+}
+
+pub fn Direction.opposite(self) -> Direction {
+  claim every axis: Axis { result.along(axis) == -@along(axis) }
+
+  match self {
+    :north => :south
+    :northeast => :southwest
+    :east => :west
+    :southeast => :northwest
+    :south => :north
+    :southwest => :northeast
+    :west => :east
+    :northwest => :southeast
+    :up => :down
+    :down => :up
+  }
+}
+
+test "a direction can be spelled in several ways" {
+  expect Direction.read(each("northeast", "NE", "ne", "North-East", "north east")) == :northeast
+  expect Direction.read("d") == :down
+  expect Direction.read(each("", "-", "in", "nne")) is none
+}

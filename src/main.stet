@@ -1,0 +1,47 @@
+// The command: reads a table of exits, and writes what's made of it.
+import cli
+import io
+import system
+import ./world
+
+// Draws a game's zone map from a table of its exits.
+data Options {
+  table: cli.FileOrDash,  // CSV with the columns from, direction and to, or - for standard input
+}
+
+Options is cli.Cli { table as "TABLE" }
+
+table Trouble | exit_code: u8 {
+  bad_table   | 1
+  bad_request | 2
+  lost_output | 3
+}
+
+data Failure { trouble: Trouble, message: Text }
+
+fn read_world(table: cli.FileOrDash) -> world.World {
+  bytes = io.reader_or_stdin(table.path()).read_all() catch e {
+    fail Failure { trouble: :bad_request, message: "{e}" }
+  }
+
+  text = bytes.utf8() else fail Failure { trouble: :bad_table, message: "the table isn't UTF-8" }
+  world.read_table(text) catch e { fail Failure { trouble: :bad_table, message: e.message } }
+}
+
+fn run(options: Options) {
+  game = read_world(options.table)
+  output =
+    "{game.names.size.with_noun("zone", "zones")}, {game.exits.size.with_noun("exit", "exits")}\n"
+  io.with_stdout(add => add(output)) catch e {
+    fail Failure { trouble: :lost_output, message: "the output wasn't written: {e}" }
+  }
+}
+
+fn main() -> u8 {
+  options = cli.read<Options>("atlas") catch e { return cli.report(e) }
+  run(options) catch failure {
+    return io.report(failure.trouble.exit_code, "atlas: {system.unquoted_line(failure.message)}")
+  }
+
+  0
+}

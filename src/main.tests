@@ -1,0 +1,29 @@
+// These tests run the real main on a simulated machine.
+import server/scenarios { CommandResult, run_command, write_file }
+
+const town = "from,direction,to\nGate,north,Harbor\nHarbor,south,Gate\nGate,down,Mines\n"
+
+fn with_tool(scene: fn()) {
+  scenarios.run(main, autostart: false, files: [("town.csv", town)], scene)
+}
+
+fn refused(exit_code: u8, message: Str) -> CommandResult {
+  CommandResult { exit_code, stderr: "atlas: {message}\n" }
+}
+
+test "the table comes from a file or standard input" with scenarios {
+  with_tool(() => {
+    expect run_command("town.csv") == CommandResult { stdout: "3 zones, 3 exits\n" }
+    expect run_command("-", input: town) == run_command("town.csv")
+  })
+}
+
+test "a table that's missing or wrong is refused" with scenarios {
+  with_tool(() => {
+    expect run_command("x") == refused(2, "\"x\": no such file or folder")
+    expect run_command("-", input: "{town}Mines,out,Gate\n")
+      == refused(1, "line 5: \"out\" isn't a compass direction, up or down")
+    write_file("latin.csv", [u8(0xe9), 0x0a])
+    expect run_command("latin.csv") == refused(1, "the table isn't UTF-8")
+  })
+}

@@ -1,0 +1,65 @@
+// The zones and exits of a game, as read from the staff's table.
+import csv
+import unicode
+import ./compass { Direction }
+
+// A zone's position in `World.names`.
+pub type Zone = Size
+
+pub data Exit { from: Zone, direction: Direction, to: Zone }
+
+pub type World {
+  pub readonly names: List<Text>,      // in order of first mention
+  pub readonly exits: Map<Exit, Int>,  // each with the first line that gives it
+}
+
+pub data BadTable { message: Text }
+
+// Reads CSV that has the columns from, direction and to. A row with only `from` declares a zone.
+pub fn read_table(text: Str) -> World {
+  read_rows(text) catch csv.ParseError(e) { fail bad_line(e.line, "{e.kind.message()}") }
+}
+
+fn read_rows(text: Str) -> World {
+  var rows = csv.named_reader(text, csv.guess_separator(text))
+  rows.rename_columns(name => name.trim().lower_ascii())
+  for column in ["from", "direction", "to"] {
+    if not rows.names.any(name => name == column) {
+      fail BadTable { message: "the first row has no column named \"{column}\"" }
+    }
+  }
+
+  var zones = Map<Text, Zone>(), exits = Map<Exit, Int>()
+  while rows.next() {
+    (from_name, word, to_name) = (cell(rows, "from"), cell(rows, "direction"), cell(rows, "to"))
+    is_exit = not word.is_empty() or not to_name.is_empty()
+    if from_name.is_empty() and not is_exit { continue }
+
+    from = zone_named(edit zones, from_name, rows.line)
+    if not is_exit { continue }
+
+    direction = Direction.read(word)
+      else fail bad_line(rows.line, "\"{word}\" isn't a compass direction, up or down")
+    exit = Exit { from, direction, to: zone_named(edit zones, to_name, rows.line) }
+    if not exits.has(exit) { exits[exit] = rows.line }
+  }
+
+  if zones.is_empty() { fail BadTable { message: "the table has no zones" } }
+  World { names: zones.keys(), exits }
+}
+
+fn cell(rows: csv.Reader, column: Str) -> Text {
+  unicode.trim(rows.get(column) else panic("the header has this column"))
+}
+
+fn zone_named(edit zones: Map<Text, Zone>, name: Str, line: Int) -> Zone {
+  if name.is_empty() { fail bad_line(line, "a zone's name is missing") }
+  if name.chars.any(c => unicode.category(c).label == "Cc") {
+    fail bad_line(line, "a zone's name has a line break or another control character")
+  }
+
+  next = zones.size
+  zones.get_or_insert(name, next)
+}
+
+fn bad_line(line: Int, problem: Str) -> BadTable { BadTable { message: "line {line}: {problem}" } }

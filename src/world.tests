@@ -1,0 +1,44 @@
+fn refusal(text: Str) -> Text {
+  _ = read_table(text) catch e { return e.message }
+  "accepted"
+}
+
+test "zones are numbered as they're first mentioned" {
+  world = read_table("from,direction,to\nGate,north,Harbor\nMines,,\nHarbor,d,Mines\n")
+  expect world.names == ["Gate", "Harbor", "Mines"]
+  expect world.exits == Map.of_pairs([
+    (Exit { from: 0, direction: :north, to: 1 }, 2),
+    (Exit { from: 1, direction: :down, to: 2 }, 4),
+  ])
+}
+
+test "a spreadsheet's export is read" {
+  world = read_table("\u{feff}Note;To; FROM ;Direction\r\nx;\"Inn; upstairs\"; Inn ;Up\r\n;;;\r\n")
+  expect world.names == ["Inn", "Inn; upstairs"] and world.exits.size == 1
+  expect read_table("from\tdirection\tto\nA, B\tn\tC, D\n").names == ["A, B", "C, D"]
+}
+
+test "a repeated row is the same exit" {
+  expect read_table("from,direction,to\nA,n,B\nA,north,B\n").exits.values() == [2]
+}
+
+test "a mistake is refused with its line" {
+  header = "from,direction,to\n"
+  expect refusal("") == "the first row has no column named \"from\""
+  expect refusal("from,to\nA,B\n") == "the first row has no column named \"direction\""
+  expect refusal(header) == "the table has no zones"
+  expect refusal("{header}A,in,B") == "line 2: \"in\" isn't a compass direction, up or down"
+  expect refusal("{header}A,,B") == "line 2: \"\" isn't a compass direction, up or down"
+  expect refusal(header + each("A,n,", ",n,B")) == "line 2: a zone's name is missing"
+  expect refusal("{header}A,n,B\nA,n,\"B") == "line 3: a quote isn't closed"
+  expect refusal("{header}A,n,\"B\nC\"")
+    == "line 2: a zone's name has a line break or another control character"
+}
+
+test "a damaged table is read or refused" (position: u16, new_char: Char?) {
+  var chars = "from,direction,to\n\"Gate, old\",north,Harbor\nMines,,\n".char_list()
+  index = Int(position) % chars.size
+  if new_char is some(c) { chars[index] = c } else { chars.truncate(index) }
+  world = read_table(chars.map(c => "{c}").join("")) catch _ { return }
+  expect world.exits.all((exit, _) => max(exit.from, exit.to) < world.names.size)
+}
