@@ -2,14 +2,17 @@
 import cli
 import io
 import system
+import ./atlas
+import ./report
 import ./world
 
 // Draws a game's zone map from a table of its exits.
 data Options {
   table: cli.FileOrDash,  // CSV with the columns from, direction and to, or - for standard input
+  start: Text?,  // the zone that players should be able to get back to (default: the first)
 }
 
-Options is cli.Cli { table as "TABLE" }
+Options is cli.Cli { table as "TABLE", start as "--start ZONE" }
 
 table Trouble | exit_code: u8 {
   bad_table   | 1
@@ -28,10 +31,15 @@ fn read_world(table: cli.FileOrDash) -> world.World {
   world.read_table(text) catch e { fail Failure { trouble: :bad_table, message: e.message } }
 }
 
+fn find_start(game: world.World, start: Text?) -> world.Zone {
+  name = start else return 0
+  game.find(name)
+    else fail Failure { trouble: :bad_request, message: "no zone is named \"{name}\"" }
+}
+
 fn run(options: Options) {
   game = read_world(options.table)
-  output =
-    "{game.names.size.with_noun("zone", "zones")}, {game.exits.size.with_noun("exit", "exits")}\n"
+  output = report.as_text(atlas.build(game, find_start(game, options.start)))
   io.with_stdout(add => add(output)) catch e {
     fail Failure { trouble: :lost_output, message: "the output wasn't written: {e}" }
   }

@@ -13,7 +13,19 @@ fn refused(exit_code: u8, message: Str) -> CommandResult {
 
 test "the table comes from a file or standard input" with scenarios {
   with_tool(() => {
-    expect run_command("town.csv") == CommandResult { stdout: "3 zones, 3 exits\n" }
+    expect run_command("town.csv") == CommandResult {
+      stdout: """
+        3 zones, 3 exits
+
+        One-way passages
+          Gate down to Mines (line 4)
+
+        No way back to Gate
+          Mines
+
+        """,
+    }
+
     expect run_command("-", input: town) == run_command("town.csv")
   })
 }
@@ -25,5 +37,13 @@ test "a table that's missing or wrong is refused" with scenarios {
       == refused(1, "line 5: \"out\" isn't a compass direction, up or down")
     write_file("latin.csv", [u8(0xe9), 0x0a])
     expect run_command("latin.csv") == refused(1, "the table isn't UTF-8")
+  })
+}
+
+test "the start can be chosen" with scenarios {
+  with_tool(() => {
+    expect run_command("town.csv --start Mines").stdout
+      .ends_with("No way in from Mines\n  Gate\n  Harbor\n")
+    expect run_command("town.csv --start Moon") == refused(2, "no zone is named \"Moon\"")
   })
 }

@@ -8,10 +8,17 @@ pub type Zone = Size
 
 pub data Exit { from: Zone, direction: Direction, to: Zone }
 
+// The exit that would come straight back, whether or not the world has it.
+pub fn Exit.reversed(self) -> Exit {
+  Exit { from: @to, direction: @direction.opposite(), to: @from }
+}
+
 pub type World {
   pub readonly names: List<Text>,      // in order of first mention
   pub readonly exits: Map<Exit, Int>,  // each with the first line that gives it
 }
+
+pub fn World.find(self, name: Str) -> Zone? { @names.find_where(known => known == name) }
 
 pub data BadTable { message: Text }
 

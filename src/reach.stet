@@ -1,0 +1,11 @@
+// Which zones a player can get to from the start, and which they can get back from.
+import graph
+import ./world { World, Zone }
+
+pub data Reach { has_way_in: List<Bool>, has_way_back: List<Bool> }
+
+pub fn around(world: World, start: Zone) -> Reach {
+  moves = world.exits.map((exit, _) => (Int(exit.from), Int(exit.to)))
+  forward = graph.Graph.from_edges(world.names.size, moves) else panic("exits join known zones")
+  Reach { has_way_in: forward.reached([start]), has_way_back: forward.reversed().reached([start]) }
+}

@@ -1,0 +1,35 @@
+// Worlds for the tests.
+import ./compass { Direction }
+import ./world { World }
+
+// Makes a world from rows such as "A n B; B e C". A = in place of the spaces adds the exit back, as
+// in "A=n=B".
+pub fn world_of(rows: Str) -> World {
+  var text = "from,direction,to\n"
+  for row in rows.split(';') {
+    text.add("{row.trim().replace(" ", ",").replace("=", ",")}\n")
+    if row.trim().split('=').list() is [from, word, to] {
+      direction = Direction.read(word) else panic("that's a direction")
+      text.add("{to},{direction.opposite().name},{from}\n")
+    }
+  }
+
+  world.read_table(text) catch e { panic("bad sample: {e.message}") }
+}
+
+// There are few zones, so that generated exits often meet.
+pub type Few = Int where 0 <= it < 9
+pub data Row { from: Few, direction: Direction, to: Few, is_two_way: Bool }
+
+pub fn world_from(rows: [Row]) -> World {
+  var written: List<Text> = ["Z0,,"]
+  for row in rows {
+    written.push(
+      ["Z{row.from}", "{row.direction.name}", "Z{row.to}"].join(
+        if row.is_two_way { "=" } else { " " }
+      )
+    )
+  }
+
+  world_of(written.join(";"))
+}
