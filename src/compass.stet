@@ -38,6 +38,15 @@ pub fn Direction.along(self, axis: Axis) -> Sign {
   }
 }
 
+pub fn Direction.is_stair(self) -> Bool { @floors != 0 }
+
+// The direction in which an axis counts.
+pub table forward(axis: Axis) -> Direction {
+  :column => :east
+  :row    => :south
+  :floor  => :up
+}
+
 pub fn Direction.opposite(self) -> Direction {
   claim every axis: Axis { result.along(axis) == -@along(axis) }
 

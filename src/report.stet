@@ -1,5 +1,7 @@
 // An atlas's findings, in words.
 import ./atlas { Atlas }
+import ./compass
+import ./portals { Reason }
 import ./world { Exit }
 
 pub data Section { title: Text, entries: List<Text> }
@@ -8,6 +10,7 @@ pub fn summary(atlas: Atlas) -> Text {
   counts = [
     atlas.world.names.size.with_noun("zone", "zones"),
     atlas.world.exits.size.with_noun("exit", "exits"),
+    atlas.reasons.count(reason => reason is not none).with_noun("portal", "portals"),
   ]
 
   counts.join(", ")
@@ -18,6 +21,7 @@ pub fn sections(atlas: Atlas) -> List<Section> {
   start = atlas.world.names[atlas.start]
   one_way = atlas.passages.filter(passage => not passage.is_two_way)
   all: List<Section> = [
+    Section { title: "Portals", entries: portal_entries(atlas) },
     Section { title: "One-way passages", entries: one_way.map(way => exit_words(atlas, way.exit)) },
     Section { title: "No way back to {start}", entries: lacking(atlas, atlas.reach.has_way_back) },
     Section { title: "No way in from {start}", entries: lacking(atlas, atlas.reach.has_way_in) },
@@ -40,6 +44,44 @@ pub fn exit_words(atlas: Atlas, exit: Exit) -> Text {
   names = atlas.world.names
   line = atlas.world.exits.get(exit) else panic("the exit is from the table")
   "{names[exit.from]} {exit.direction.name} to {names[exit.to]} (line {line})"
+}
+
+fn portal_entries(atlas: Atlas) -> List<Text> {
+  var entries = List<Text>()
+  for index, passage in atlas.passages {
+    reason = atlas.reasons[index] else continue
+    entries.push("{exit_words(atlas, passage.exit)}. {reason_words(atlas, reason)}")
+  }
+
+  entries
+}
+
+fn reason_words(atlas: Atlas, reason: Reason) -> Text {
+  names = atlas.world.names
+  match reason {
+    :collision(wanted, holder) => {
+      listed = if atlas.world.exits.has(holder) { holder } else { holder.reversed() }
+      "Collision: the {wanted.direction.name} side of {names[wanted.from]} is taken by {exit_words(atlas, listed)}."
+    }
+    :contradiction(axis, ring) => {
+      is_forward = ring.any(step => step.direction.along(axis) > 0)
+      heading = if is_forward { compass.forward(axis) } else { compass.forward(axis).opposite() }
+      start = names[ring[0].from]
+      "Contradiction: from {start}, {walk_words(atlas, ring)} is a loop that goes {heading.name} but never {heading.opposite().name}."
+    }
+  }
+}
+
+// Steps in one direction are told together, since a ring can be hundreds long.
+fn walk_words(atlas: Atlas, steps: [Exit]) -> Text {
+  var legs = List<Text>()
+  for run in steps.chunks_by(step => step.direction) {
+    last = run[run.size - 1]
+    times = if run.size > 1 { " {run.size} times" } else { "" }
+    legs.push("{last.direction.name}{times} to {atlas.world.names[last.to]}")
+  }
+
+  legs.join(", ")
 }
 
 fn lacking(atlas: Atlas, has_way: [Bool]) -> List<Text> {

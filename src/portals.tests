@@ -1,0 +1,66 @@
+import ./compass { Axis }
+import ./passages
+import ./samples { Row, world_from, world_of }
+import ./world { World }
+
+fn portal_lines(world: World) -> List<Int> {
+  ways = passages.pair_up(world.exits)
+  var lines = List<Int>()
+  for index, reason in choose(world.names.size, ways) {
+    if reason is not none {
+      lines.push(world.exits.get(ways[index].exit) else panic("it's there"))
+    }
+  }
+
+  lines
+}
+
+// Tries to give the zones coordinates, by moving them until no exit objects.
+fn can_be_drawn(zone_count: Size, exits: [Exit]) -> Bool {
+  ends = exits + exits.map(exit => exit.reversed())
+  for end in ends {
+    sharing = ends.count(other => other.from == end.from and other.direction == end.direction)
+    if sharing > 1 and end.direction.floors == 0 { return false }
+  }
+
+  Axis.all.all(axis => {
+    var at = List.filled(zone_count, 0)
+    for _ in 0..=zone_count {
+      for end in ends {
+        step = end.direction.along(axis)
+        if step >= 0 { at[end.to] = max(at[end.to], at[end.from] + step) }
+      }
+    }
+
+    ends.all(end => (at[end.to] - at[end.from]).sign() == end.direction.along(axis))
+  })
+}
+
+test "uneven loops stretch, and need no portal" {
+  expect portal_lines(world_of("A n B; B n C; C e D; D s E; E w A")).is_empty()
+  expect portal_lines(world_of("A u B; B u C; C e D; D d E; E w A")).is_empty()
+  expect portal_lines(world_of("A u B; A u C")).is_empty()
+}
+
+test "one exit of an impossible loop becomes a portal" {
+  expect portal_lines(world_of("A n B; B n C; C n A")) == [4]
+  expect portal_lines(world_of("A n B; B e C; C s A")) == [4]
+  expect portal_lines(world_of("A u B; B e A")) == [3]
+  expect portal_lines(world_of("A n A")) == [2]
+}
+
+test "a one-way passage gives way to a two-way one" {
+  expect portal_lines(world_of("A n B; A=n=C")) == [2]
+}
+
+test "the rest can be drawn, and no portal could join them" (rows: List<Row>) {
+  world = world_from(rows)
+  ways = passages.pair_up(world.exits)
+  var kept = List<Exit>(), refused = List<Exit>()
+  for index, reason in choose(world.names.size, ways) {
+    if reason is none { kept.push(ways[index].exit) } else { refused.push(ways[index].exit) }
+  }
+
+  expect can_be_drawn(world.names.size, kept)
+  for exit in refused { expect not can_be_drawn(world.names.size, kept + [exit]) }
+}

@@ -1,0 +1,70 @@
+// Positions along one axis, for items that have to keep a least distance from one another.
+
+// `after` has to be at least `least` beyond `before`.
+pub data Gap { before: Size, after: Size, least: Size }
+
+// The positions always satisfy all of the gaps.
+pub type Spacing {
+  pub readonly positions: List<Int>,
+  pub readonly gaps: List<Gap> = [],
+  leaving: List<List<Size>>,  // for each item, the gaps in which it's `before`
+  pushed_by: List<Size>,      // for each item, the gap that last moved it
+}
+
+// The gaps that rule out a new one. They lead from its `after` to its `before`.
+pub data Blocked { chain: List<Size> }
+
+pub fn Spacing.new(take positions: List<Int>) -> Spacing {
+  count = positions.size
+  Spacing {
+    positions,
+    leaving: List.filled_by(count, _ => List<Size>()),
+    pushed_by: List.filled(count, 0),
+  }
+}
+
+// Adds a gap, and pushes items forward as far as it takes. If no positions could satisfy it along
+// with the others, this fails and changes nothing.
+pub fn Spacing.add(edit self, gap: Gap) {
+  @leaving[gap.before].push(@gaps.size)
+  @gaps.push(gap)
+
+  // Pushing breadth first finds a short chain, which is easier for a person to follow.
+  var moved = List<(Size, Int)>(), due = Deque<Size>()
+  due.push_back(@gaps.size - 1)
+  while due.pop_front() is some(index) {
+    Gap { before, after, least } = @gaps[index]
+    needed = @positions[before] + least
+    if @positions[after] >= needed { continue }
+    if after == gap.before {
+      chain = @chain_ending_in(index)
+      for (item, position) in reverse moved { @positions[item] = position }
+      @keep_first(@gaps.size - 1)
+      fail Blocked { chain }
+    }
+
+    moved.push((after, @positions[after]))
+    @positions[after] = needed
+    @pushed_by[after] = index
+    for next in @leaving[after] { due.push_back(next) }
+  }
+}
+
+// Follows the pushes back to the newest gap, which is left out.
+fn Spacing.chain_ending_in(self, last: Size) -> List<Size> {
+  var chain = List<Size>(), index = last
+  while index != @gaps.size - 1 {
+    chain.push(index)
+    index = @pushed_by[@gaps[index].before]
+  }
+
+  chain.reversed()
+}
+
+// Removes all but the first `count` gaps. Nothing moves.
+pub fn Spacing.keep_first(edit self, count: Size) {
+  while @gaps.size > count {
+    gap = @gaps.pop() else panic("there are more than count")
+    _ = @leaving[gap.before].pop()
+  }
+}

@@ -1,0 +1,25 @@
+type Item = Int where 0 <= it < 5
+type Least = Int where 0 <= it <= 2
+data Wish { before: Item, after: Item, least: Least }
+
+fn is_satisfied(gaps: [Gap], positions: [Int]) -> Bool {
+  gaps.all(gap => positions[gap.after] - positions[gap.before] >= gap.least)
+}
+
+test "a gap is either satisfied, or refused for an impossible ring" (wishes: List<Wish>) {
+  var spacing = Spacing(List.filled(5, 0))
+  for wish in wishes {
+    gap = Gap { before: wish.before, after: wish.after, least: wish.least }
+    earlier = spacing
+    spacing.add(gap) catch blocked {
+      expect spacing.positions == earlier.positions and spacing.gaps == earlier.gaps
+      var ring: List<Gap> = [gap]
+      for index in blocked.chain { ring.push(spacing.gaps[index]) }
+      for at, link in ring { expect link.after == ring[(at + 1) % ring.size].before }
+      expect ring.any(link => link.least > 0)
+      continue
+    }
+
+    expect is_satisfied(earlier.gaps + [gap], spacing.positions)
+  }
+}
