@@ -3,6 +3,8 @@
 // Columns count eastward, rows southward and floors upward.
 pub type Axis = column | row | floor
 
+pub data Cell { column: Int, row: Int, floor: Int }
+
 pub type Sign = Int where -1 <= it <= 1
 
 pub table Direction | short: Str | columns: Sign | rows: Sign | floors: Sign {

@@ -15,7 +15,7 @@ test "the table comes from a file or standard input" with scenarios {
   with_tool(() => {
     expect run_command("town.csv") == CommandResult {
       stdout: """
-        3 zones, 3 exits, 0 portals
+        3 zones, 3 exits, 2 floors, 0 portals
 
         One-way passages
           Gate down to Mines (line 4)

@@ -5,7 +5,7 @@ import ./world { World, Zone }
 pub data Reach { has_way_in: List<Bool>, has_way_back: List<Bool> }
 
 pub fn around(world: World, start: Zone) -> Reach {
-  moves = world.exits.map((exit, _) => (Int(exit.from), Int(exit.to)))
+  moves = world.exits.map((exit, _) => exit.ends())
   forward = graph.Graph.from_edges(world.names.size, moves) else panic("exits join known zones")
   Reach { has_way_in: forward.reached([start]), has_way_back: forward.reversed().reached([start]) }
 }

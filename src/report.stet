@@ -10,6 +10,7 @@ pub fn summary(atlas: Atlas) -> Text {
   counts = [
     atlas.world.names.size.with_noun("zone", "zones"),
     atlas.world.exits.size.with_noun("exit", "exits"),
+    Set.of(atlas.cells.map(cell => cell.floor)).size.with_noun("floor", "floors"),
     atlas.reasons.count(reason => reason is not none).with_noun("portal", "portals"),
   ]
 

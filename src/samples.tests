@@ -1,4 +1,5 @@
 // Worlds for the tests.
+import random
 import ./compass { Direction }
 import ./world { World }
 
@@ -32,4 +33,20 @@ pub fn world_from(rows: [Row]) -> World {
   }
 
   world_of(written.join(";"))
+}
+
+// Each zone hangs off a recent one in any direction, so branches overlap. A few more exits go
+// anywhere at all.
+pub fn wandering_world(seed: Int, zone_count: Int) -> World {
+  var rng = random.new(seed), rows = List<Text>()
+  ways = ["n", "e", "s", "w", "n", "e", "s", "w", "n", "e", "s", "w", "ne", "sw", "se", "u"]
+  for zone in 1..zone_count {
+    from = zone - 1 - rng.below(min(zone, 4))
+    rows.push("Z{from}={ways[rng.below(ways.size)]}=Z{zone}")
+    if rng.below(4) == 0 {
+      rows.push("Z{zone} {ways[rng.below(ways.size)]} Z{rng.below(zone)}")
+    }
+  }
+
+  world_of(rows.join(";"))
 }

@@ -1,4 +1,5 @@
 // Positions along one axis, for items that have to keep a least distance from one another.
+import graph
 
 // `after` has to be at least `least` beyond `before`.
 pub data Gap { before: Size, after: Size, least: Size }
@@ -23,11 +24,48 @@ pub fn Spacing.new(take positions: List<Int>) -> Spacing {
   }
 }
 
+// Starts from these positions, and pushes items forward until the gaps fit. The gaps mustn't form
+// a ring. Afterward the lowest position is 0.
+pub fn Spacing.pushed_apart(take positions: List<Int>, gaps: [Gap]) -> Spacing {
+  var spacing = Spacing(positions)
+  for gap in gaps { spacing.record(gap) }
+
+  links = gaps.map(gap => (Int(gap.before), Int(gap.after)))
+  network =
+    graph.Graph.from_edges(spacing.positions.size, links) else panic("gaps join known items")
+  last_first = network.reverse_toposort() catch _ { panic("the gaps form no ring") }
+  for item in reverse last_first {
+    for index in spacing.leaving[item] {
+      Gap { before, after, least } = gaps[index]
+      spacing.positions[after] = max(spacing.positions[after], spacing.positions[before] + least)
+    }
+  }
+
+  spacing.start_at_zero()
+  spacing
+}
+
+fn Spacing.start_at_zero(edit self) {
+  lowest = @positions.min() else return
+  for edit position in @positions { position -= lowest }
+}
+
+// How many places there are from 0 to the last item.
+pub fn Spacing.extent(self) -> Int { (@positions.max() else -1) + 1 }
+
+pub fn Spacing.items_in_order(self) -> List<Size> {
+  List.filled_by(@positions.size, item => Size(item)).sorted_by(item => @positions[item])
+}
+
+fn Spacing.record(edit self, gap: Gap) {
+  @leaving[gap.before].push(@gaps.size)
+  @gaps.push(gap)
+}
+
 // Adds a gap, and pushes items forward as far as it takes. If no positions could satisfy it along
 // with the others, this fails and changes nothing.
 pub fn Spacing.add(edit self, gap: Gap) {
-  @leaving[gap.before].push(@gaps.size)
-  @gaps.push(gap)
+  @record(gap)
 
   // Pushing breadth first finds a short chain, which is easier for a person to follow.
   var moved = List<(Size, Int)>(), due = Deque<Size>()

@@ -1,7 +1,7 @@
 // The zones and exits of a game, as read from the staff's table.
 import csv
 import unicode
-import ./compass { Direction }
+import ./compass { Axis, Direction }
 
 // A zone's position in `World.names`.
 pub type Zone = Size
@@ -12,6 +12,13 @@ pub data Exit { from: Zone, direction: Direction, to: Zone }
 pub fn Exit.reversed(self) -> Exit {
   Exit { from: @to, direction: @direction.opposite(), to: @from }
 }
+
+// This exit or its reverse, whichever doesn't go backward along the axis.
+pub fn Exit.facing_forward(self, axis: Axis) -> Exit {
+  if @direction.along(axis) < 0 { @reversed() } else { self }
+}
+
+pub fn Exit.ends(self) -> (Int, Int) { (@from, @to) }
 
 pub type World {
   pub readonly names: List<Text>,      // in order of first mention

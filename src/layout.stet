@@ -1,0 +1,95 @@
+// Gives each zone a cell. Islands get floors from their stairs, and are packed side by side.
+import graph
+import ./compass { Cell }
+import ./groups { Groups }
+import ./island { Spot }
+import ./shelves
+import ./spacing { Gap, Spacing }
+import ./world { Exit }
+
+// `drawn` has the corridors and stairs, which mustn't contradict or collide.
+pub fn place(zone_count: Size, drawn: [Exit], portals: [Exit]) -> List<Cell> {
+  corridors = drawn.filter(exit => not exit.direction.is_stair())
+  islands = groups.linked(zone_count, corridors.map(exit => exit.ends()))
+  floors = island_floors(islands, drawn.filter(exit => exit.direction.is_stair()), portals)
+  plans = island_plans(islands, corridors)
+
+  var cells = List.filled(zone_count, Cell { column: 0, row: 0, floor: 0 })
+  for floor, sharing in List
+      .filled_by(plans.size, index => index)
+      .group_by(index => floors[index]) {
+    largest_first = sharing.sorted_by(index => -plans[index].size)
+    packing = shelves.pack(largest_first.map(index => extent_of(plans[index])), 1)
+    for turn, index in largest_first {
+      corner = packing.corners[turn]
+      for member, spot in plans[index] {
+        cells[islands.members[index][member]] = Cell {
+          column: corner.left + spot.column,
+          row: corner.top + spot.row,
+          floor,
+        }
+      }
+    }
+  }
+
+  cells
+}
+
+// Returns each island's spots, in the order of its members.
+fn island_plans(islands: Groups, corridors: [Exit]) -> List<List<Spot>> {
+  var as_member = List<Size>.filled(islands.of_item.size, 0)
+  for members in islands.members {
+    for member, zone in members { as_member[zone] = member }
+  }
+
+  var inside = List.filled_by(islands.members.size, _ => List<Exit>())
+  for exit in corridors {
+    inside[islands.of_item[exit.from]].push(Exit {
+      ..exit,
+      from: as_member[exit.from],
+      to: as_member[exit.to],
+    })
+  }
+
+  List.filled_by(inside.size, index => island.lay_out(islands.members[index].size, inside[index]))
+}
+
+fn extent_of(spots: [Spot]) -> shelves.Extent {
+  var width = 0, height = 0
+  for spot in spots {
+    (width, height) = (max(width, spot.column + 1), max(height, spot.row + 1))
+  }
+
+  shelves.Extent { width, height }
+}
+
+// In each part of the world that exits join, the first zone is on floor 0.
+fn island_floors(islands: Groups, stairs: [Exit], portals: [Exit]) -> List<Int> {
+  count = islands.members.size
+  climbs = stairs.map(stair => {
+    upward = stair.facing_forward(:floor)
+    Gap { before: islands.of_item[upward.from], after: islands.of_item[upward.to], least: 1 }
+  })
+
+  var heights = Spacing.pushed_apart(List.filled(count, 0), climbs)
+  var joined = graph.UnionFind.new()
+  for climb in climbs { _ = joined.union(climb.before, climb.after) }
+
+  // A portal that's the only link between two parts is a corridor that collided, so it keeps its
+  // ends on one floor.
+  for portal in portals {
+    (from, to) = (islands.of_item[portal.from], islands.of_item[portal.to])
+    if not joined.union(from, to) { continue }
+    for (before, after) in [(from, to), (to, from)] {
+      heights.add(Gap { before, after, least: 0 }) catch _ {
+        panic("nothing else joins these parts")
+      }
+    }
+  }
+
+  parts = groups.linked(count, heights.gaps.map(gap => (Int(gap.before), Int(gap.after))))
+  List.filled_by(count, index => {
+    first = parts.members[parts.of_item[index]][0]
+    heights.positions[index] - heights.positions[first]
+  })
+}

@@ -1,0 +1,72 @@
+import ./atlas { Atlas }
+import ./samples { Row, world_from, world_of }
+
+// Draws a floor with one letter for each zone and a slash between rows.
+fn sketch(rows: Str, floor: Int = 0) -> Text {
+  map = atlas.build(world_of(rows), 0)
+  var lines = List<List<Text>>()
+  for zone, cell in map.cells {
+    if cell.floor != floor { continue }
+    lines.grow_to(cell.row + 1, [])
+    lines[cell.row].grow_to(cell.column + 1, ".")
+    lines[cell.row][cell.column] = map.world.names[zone]
+  }
+
+  lines.map(line => line.join("")).join("/")
+}
+
+fn floors(rows: Str) -> List<Int> { atlas.build(world_of(rows), 0).cells.map(cell => cell.floor) }
+
+fn is_between(end: Int, middle: Int, other_end: Int) -> Bool {
+  min(end, other_end) <= middle <= max(end, other_end)
+}
+
+fn expect_sound(map: Atlas) {
+  expect Set.of(map.cells).size == map.cells.size
+  for index, passage in map.passages {
+    if map.reasons[index] is not none { continue }
+    (from, to, way) =
+      (map.cells[passage.exit.from], map.cells[passage.exit.to], passage.exit.direction)
+    expect (to.floor - from.floor).sign() == way.floors
+    if way.is_stair() { continue }
+    expect (to.column - from.column).sign() == way.columns
+      and (to.row - from.row).sign() == way.rows
+    if way.columns != 0 and way.rows != 0 { continue }
+    touched = map.cells.count(cell => {
+      cell.floor == from.floor
+        and is_between(from.column, cell.column, to.column)
+        and is_between(from.row, cell.row, to.row)
+    })
+
+    expect touched == 2
+  }
+}
+
+test "a corridor stretches to close a loop" {
+  expect sketch("A e B; B e C; C s D; D w E; E n A") == "ABC/E.D"
+}
+
+test "a corridor stretches to keep two zones apart" {
+  expect sketch("A s D; D e E; A e B; B s C") == "A.B/DEC"
+}
+
+test "stairs lead to other floors" {
+  expect floors("A u B; B e C; C u D; A d E") == [0, 1, 1, 2, -1]
+  expect floors("A u B; B u C; A u C") == [0, 1, 2]
+}
+
+test "a zone behind a portal stays on its floor" {
+  expect floors("A d B; B n C; B n D") == [0, -1, -1, -1]
+}
+
+test "islands on one floor have a gap between them" {
+  expect sketch("A,,; B s C; C s D") == "B.A/C/D"
+}
+
+test "any table gets a sound layout" (rows: List<Row>) {
+  expect_sound(atlas.build(world_from(rows), 0))
+}
+
+test "large tangled worlds get sound layouts" {
+  expect_sound(atlas.build(samples.wandering_world(each(0..20), 120), 0))
+}
