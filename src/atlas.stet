@@ -4,6 +4,7 @@ import ./layout
 import ./passages { Passage }
 import ./portals { Reason }
 import ./reach { Reach }
+import ./rules
 import ./world { Exit, World, Zone }
 
 pub type Atlas {
@@ -14,6 +15,11 @@ pub type Atlas {
   pub readonly cells: List<Cell>,       // for each zone
   pub readonly reach: Reach,
 }
+  claim rules.are_apart(@cells)
+  claim rules.are_sound(@passages, @reasons, @cells)
+  claim every exit: Exit {
+    @passages.count(passage => passage.carries(exit)) == if @world.exits.has(exit) { 1 } else { 0 }
+  }
 
 pub fn build(take world: World, start: Zone) -> Atlas {
   require start < world.names.size
@@ -26,5 +32,8 @@ pub fn build(take world: World, start: Zone) -> Atlas {
   }
 
   cells = layout.place(world.names.size, drawn, undrawn)
+  if not rules.check_apart(cells) { panic("two zones share a cell") }
+  if not rules.check_passages(ways, reasons, cells) { panic("a passage breaks the map's rules") }
+
   Atlas { passages: ways, reasons, cells, reach: reach.around(world, start), start, world }
 }

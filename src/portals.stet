@@ -61,8 +61,10 @@ fn Geometry.admit(edit self, exit: Exit) -> Reason? {
 }
 
 // Returns the impossible ring that the exit would close, if there is one. An exit that doesn't move
-// along this axis adds a gap of 0 each way, which keeps its ends level.
+// along this axis adds a gap of 0 each way, which keeps its ends level. A stair may come out
+// anywhere on its floor.
 fn Ordering.add(edit self, exit: Exit) -> List<Exit>? {
+  if exit.direction.is_stair() and @axis != :floor { return none }
   for step in [exit, exit.reversed()] {
     least = step.direction.along(@axis)
     if least < 0 { continue }

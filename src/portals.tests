@@ -24,15 +24,16 @@ fn can_be_drawn(zone_count: Size, exits: [Exit]) -> Bool {
   }
 
   Axis.all.all(axis => {
+    binding = ends.filter(end => axis == :floor or end.direction.floors == 0)
     var at = List.filled(zone_count, 0)
     for _ in 0..=zone_count {
-      for end in ends {
+      for end in binding {
         step = end.direction.along(axis)
         if step >= 0 { at[end.to] = max(at[end.to], at[end.from] + step) }
       }
     }
 
-    ends.all(end => (at[end.to] - at[end.from]).sign() == end.direction.along(axis))
+    binding.all(end => (at[end.to] - at[end.from]).sign() == end.direction.along(axis))
   })
 }
 
@@ -40,6 +41,10 @@ test "uneven loops stretch, and need no portal" {
   expect portal_lines(world_of("A n B; B n C; C e D; D s E; E w A")).is_empty()
   expect portal_lines(world_of("A u B; B u C; C e D; D d E; E w A")).is_empty()
   expect portal_lines(world_of("A u B; A u C")).is_empty()
+}
+
+test "stairs needn't line up" {
+  expect portal_lines(world_of("A e B; B u C; C e D; D d A")).is_empty()
 }
 
 test "one exit of an impossible loop becomes a portal" {

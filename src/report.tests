@@ -7,7 +7,7 @@ test "a contradiction is told as a walk" {
   expect explained("A n B; B n C; C e D; D n A")
     == "D north to A (line 5). Contradiction: from D, north 3 times to C, east to D is a loop that goes east but never west."
   expect explained("A u B; B e A")
-    == "B east to A (line 3). Contradiction: from B, east to A, up to B is a loop that goes east but never west."
+    == "B east to A (line 3). Contradiction: from B, east to A, up to B is a loop that goes up but never down."
   expect explained("A d A")
     == "A down to A (line 2). Contradiction: from A, down to A is a loop that goes down but never up."
 }
