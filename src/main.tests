@@ -1,5 +1,5 @@
 // These tests run the real main on a simulated machine.
-import server/scenarios { CommandResult, run_command, write_file }
+import server/scenarios { CommandResult, read_file, run_command, write_file }
 
 const town = "from,direction,to\nGate,north,Harbor\nHarbor,south,Gate\nGate,down,Mines\n"
 
@@ -13,7 +13,7 @@ fn refused(exit_code: u8, message: Str) -> CommandResult {
 
 test "the table comes from a file or standard input" with scenarios {
   with_tool(() => {
-    expect run_command("town.csv") == CommandResult {
+    expect run_command("town.csv --report") == CommandResult {
       stdout: """
         3 zones, 3 exits, 2 floors, 0 portals
 
@@ -42,8 +42,21 @@ test "a table that's missing or wrong is refused" with scenarios {
 
 test "the start can be chosen" with scenarios {
   with_tool(() => {
-    expect run_command("town.csv --start Mines").stdout
+    expect run_command("town.csv --report --start Mines").stdout
       .ends_with("No way in from Mines\n  Gate\n  Harbor\n")
     expect run_command("town.csv --start Moon") == refused(2, "no zone is named \"Moon\"")
+  })
+}
+
+test "the atlas is printed or saved, but never over the table" with scenarios {
+  with_tool(() => {
+    printed = run_command("town.csv --title Town").stdout
+    expect printed.starts_with("<svg ") and printed.contains("<title>Town</title>")
+    expect run_command("town.csv --title Town -o town.svg") == CommandResult {}
+    expect read_file("town.svg") == printed
+
+    expect run_command("town.csv -o ./town.csv") == refused(2, "--out would replace the table")
+    expect read_file("town.csv") == town
+    expect run_command("town.csv -o missing/town.svg").exit_code == 3
   })
 }

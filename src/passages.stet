@@ -7,6 +7,12 @@ pub fn Passage.carries(self, exit: Exit) -> Bool {
   exit == @exit or (@is_two_way and exit == @exit.reversed())
 }
 
+pub fn Passage.exits(self) -> List<Exit> {
+  claim every exit: Exit { result.has(exit) == @carries(exit) }
+
+  if @is_two_way { [@exit, @exit.reversed()] } else { [@exit] }
+}
+
 pub fn pair_up(exits: Map<Exit, Int>) -> List<Passage> {
   // Each exit is in exactly one passage, and no passage adds an exit.
   claim every exit: Exit {

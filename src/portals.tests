@@ -7,9 +7,7 @@ fn portal_lines(world: World) -> List<Int> {
   ways = passages.pair_up(world.exits)
   var lines = List<Int>()
   for index, reason in choose(world.names.size, ways) {
-    if reason is not none {
-      lines.push(world.exits.get(ways[index].exit) else panic("it's there"))
-    }
+    if reason is not none { lines.push(world.line_of(ways[index].exit)) }
   }
 
   lines

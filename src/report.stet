@@ -43,8 +43,12 @@ pub fn as_text(atlas: Atlas) -> Text {
 
 pub fn exit_words(atlas: Atlas, exit: Exit) -> Text {
   names = atlas.world.names
-  line = atlas.world.exits.get(exit) else panic("the exit is from the table")
+  line = atlas.world.line_of(exit)
   "{names[exit.from]} {exit.direction.name} to {names[exit.to]} (line {line})"
+}
+
+pub fn floor_name(floor: Int) -> Text {
+  if floor == 0 { "Ground floor" } else if floor > 0 { "Floor +{floor}" } else { "Floor {floor}" }
 }
 
 fn portal_entries(atlas: Atlas) -> List<Text> {

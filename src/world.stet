@@ -27,6 +27,10 @@ pub type World {
 
 pub fn World.find(self, name: Str) -> Zone? { @names.find_where(known => known == name) }
 
+pub fn World.line_of(self, exit: Exit) -> Int {
+  @exits.get(exit) else panic("the exit is from the table")
+}
+
 pub data BadTable { message: Text }
 
 // Reads CSV that has the columns from, direction and to. A row with only `from` declares a zone.

@@ -3,5 +3,6 @@
 set -eu
 
 printf 'from,direction,to\nGate,north,Harbor\n' > town.csv
-"$PROGRAM" town.csv | grep -q '2 zones, 1 exit'
+"$PROGRAM" town.csv -o town.svg
+grep -q '2 zones, 1 exit' town.svg
 "$PROGRAM" --help | grep -q usage

@@ -1,0 +1,87 @@
+// Turns cells into pixels: a panel for each floor, and a box for each zone.
+import ./atlas { Atlas }
+import ./lettering
+import ./shelves { Extent }
+import ./world { Zone }
+
+pub const name_size = 12
+pub const line_height = 14
+const zone_width = 116
+const padding = 7
+const least_height = 42
+const gutter = 40
+const panel_margin = 28
+const panel_heading = 30
+
+pub data Point { x: Int, y: Int }
+pub data Rect { left: Int, top: Int, width: Int, height: Int }
+
+pub fn Rect.right(self) -> Int { @left + @width }
+pub fn Rect.bottom(self) -> Int { @top + @height }
+pub fn Rect.center(self) -> Point { Point { x: @left + @width / 2, y: @top + @height / 2 } }
+
+// What's written in a zone's box.
+pub data Face { lines: List<Text> }
+
+pub fn Face.height(self) -> Int { @lines.size * line_height }
+
+// Row n reaches from row_tops[n] to a gutter before row_tops[n + 1].
+pub data Panel { floor: Int, frame: Rect, row_tops: List<Int> }
+
+pub data Sheet { extent: Extent, panels: List<Panel>, boxes: List<Rect>, faces: List<Face> }
+
+// The highest floor comes first.
+pub fn measure(atlas: Atlas) -> Sheet {
+  cells = atlas.cells
+  faces = atlas.world.names.map(name => Face {
+    lines: lettering.wrap(name, name_size, zone_width - 2 * padding),
+  })
+
+  by_floor = List.filled_by(cells.size, zone => Zone(zone)).group_by(zone => cells[zone].floor)
+  floors = by_floor.entry_list().sorted_by(entry => -entry.key)
+
+  var panels = floors.map(entry => measure_panel(atlas, faces, entry.key, entry.value))
+  packing = shelves.pack(
+    panels.map(panel => Extent { width: panel.frame.width, height: panel.frame.height }),
+    20,
+  )
+
+  var boxes = List.filled(cells.size, Rect { left: 0, top: 0, width: 0, height: 0 })
+  for index, corner in packing.corners {
+    edit panel = panels[index]
+    panel.frame = Rect { ..panel.frame, left: corner.left, top: corner.top }
+    for zone in floors[index].value {
+      boxes[zone] = panel.cell(cells[zone].column, cells[zone].row)
+    }
+  }
+
+  Sheet { extent: packing.extent, panels, boxes, faces }
+}
+
+// Each row is as tall as its fullest zone, so the gutters between boxes are straight.
+fn measure_panel(atlas: Atlas, faces: [Face], floor: Int, zones: [Zone]) -> Panel {
+  var heights = List<Int>(), columns = 0
+  for zone in zones {
+    cell = atlas.cells[zone]
+    heights.grow_to(cell.row + 1, least_height)
+    heights[cell.row] = max(heights[cell.row], faces[zone].height() + 2 * padding)
+    columns = max(columns, cell.column + 1)
+  }
+
+  var row_tops: List<Int> = [panel_heading + panel_margin]
+  for row, height in heights { row_tops.push(row_tops[row] + height + gutter) }
+
+  width = columns * (zone_width + gutter) - gutter + 2 * panel_margin
+  height = row_tops[heights.size] - gutter + panel_margin
+  Panel { floor, frame: Rect { left: 0, top: 0, width, height }, row_tops }
+}
+
+// The box that a zone in this cell would have.
+pub fn Panel.cell(self, column: Int, row: Int) -> Rect {
+  Rect {
+    left: @frame.left + panel_margin + column * (zone_width + gutter),
+    top: @frame.top + @row_tops[row],
+    width: zone_width,
+    height: @row_tops[row + 1] - @row_tops[row] - gutter,
+  }
+}

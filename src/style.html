@@ -1,0 +1,16 @@
+<style>
+text { font-family: Helvetica, Arial, "Liberation Sans", sans-serif; fill: #2b2a27 }
+.paper { fill: #e9e2d0 }
+.title { font-family: Georgia, "Liberation Serif", serif; font-size: 28px }
+.note { font-size: 12px }
+.heading { font-size: 14px; font-weight: bold }
+.panel { fill: #fbf8ef; stroke: #c9bfa5 }
+.zone > rect { fill: #fff; stroke: #4a463d; stroke-width: 1.5 }
+.zone > text { text-anchor: middle }
+.start > rect { fill: #fff0b8; stroke-width: 3 }
+polyline { fill: none; stroke-linejoin: round }
+.casing { stroke: #fbf8ef; stroke-width: 10 }
+.way { stroke: #6d6657; stroke-width: 3 }
+.one-way .way { stroke: #c26a00; marker-end: url(#arrow) }
+#arrow { fill: #c26a00 }
+</style>

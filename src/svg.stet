@@ -1,0 +1,94 @@
+// Draws an atlas. Whatever stands for exits lists their lines of the table in `data-lines`.
+import markup
+import ./atlas { Atlas }
+import ./lettering
+import ./passages { Passage }
+import ./report
+import ./routes
+import ./sheet { Panel, Point, Rect, Sheet }
+import ./world { Zone }
+
+const style: Html = embed "style.html"
+const margin = 24
+const header_height = 64
+
+pub fn draw(atlas: Atlas, title: Str) -> Text {
+  page = sheet.measure(atlas)
+  summary = report.summary(atlas)
+  inner_width =
+    max(page.extent.width, max(lettering.width(title, 30), lettering.width(summary, 12)))
+  width = inner_width + 2 * margin
+  height = header_height + page.extent.height + 2 * margin
+
+  panels = page.panels.map(panel => draw_panel(panel))
+  zones = List.filled_by(page.boxes.size, zone => draw_zone(atlas, page, zone))
+  picture: Html = """
+    <svg xmlns="http://www.w3.org/2000/svg" width="{width}" height="{height}" viewBox="0 0 {width} {height}">
+    <title>{title}</title>
+    {style}
+    <marker id="arrow" viewBox="0 0 10 10" refX="8" refY="5" markerWidth="5" markerHeight="5" orient="auto"><path d="M0 0L10 5L0 10L2 5z"/></marker>
+    <rect class="paper" width="{width}" height="{height}"/>
+    <text class="title" x="{margin}" y="{margin + 24}">{title}</text>
+    <text class="note" x="{margin}" y="{margin + 46}">{summary}</text>
+    <g transform="translate({margin} {margin + header_height})">
+    {panels}{draw_corridors(atlas, page)}{zones}</g>
+    </svg>
+
+    """
+  picture.xml()
+}
+
+fn rect(class: Str, box: Rect, radius: Int) -> Html {
+  """
+    <rect class="{class}" x="{box.left}" y="{box.top}" width="{box.width}" height="{box.height}" rx="{radius}"/>
+    """
+}
+
+fn draw_panel(panel: Panel) -> Html {
+  """
+    <g data-floor="{panel.floor}">{rect("panel", panel.frame, 8)}<text class="heading" x="{panel.frame.left + 16}" y="{panel.frame.top + 26}">{report.floor_name(panel.floor)}</text></g>
+
+    """
+}
+
+fn draw_zone(atlas: Atlas, page: Sheet, zone: Zone) -> Html {
+  (box, face) = (page.boxes[zone], page.faces[zone])
+  top = box.center().y - face.height() / 2
+  var lines = List<Html>()
+  for index, line in face.lines {
+    baseline = top + index * sheet.line_height + sheet.name_size - 1
+    lines.push(
+      "<text x='{box.center().x}' y='{baseline}' font-size='{sheet.name_size}'>{line}</text>"
+    )
+  }
+
+  class = if zone == atlas.start { "zone start" } else { "zone" }
+  """
+    <g class="{class}"><title>{atlas.world.names[zone]}</title>{rect("box", box, 3)}{lines}</g>
+
+    """
+}
+
+fn draw_corridors(atlas: Atlas, page: Sheet) -> List<Html> {
+  var corridors = List<Html>()
+  for index, passage in atlas.passages {
+    if atlas.reasons[index] is none and not passage.exit.direction.is_stair() {
+      corridors.push(draw_corridor(atlas, passage, routes.of(page, passage.exit)))
+    }
+  }
+
+  corridors
+}
+
+// The casing is the panel's color, so where two corridors cross, one seems to bridge the other.
+fn draw_corridor(atlas: Atlas, passage: Passage, route: [Point]) -> Html {
+  exits = passage.exits()
+  lines = exits.map(exit => "{atlas.world.line_of(exit)}").join(" ")
+  tip = exits.map(exit => report.exit_words(atlas, exit)).join("\n")
+  points = route.map(point => "{point.x},{point.y}").join(" ")
+  class = if passage.is_two_way { "corridor" } else { "corridor one-way" }
+  """
+    <g class="{class}" data-lines="{markup.attribute_text(lines)}"><title>{tip}</title><polyline class="casing" points="{points}"/><polyline class="way" points="{points}"/></g>
+
+    """
+}
