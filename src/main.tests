@@ -23,6 +23,9 @@ test "the table comes from a file or standard input" with scenarios {
         No way back to Gate
           Mines
 
+        Stairs
+          S1: Gate down to Mines (line 4). Ground floor to floor -1.
+
         """,
     }
 
@@ -43,7 +46,7 @@ test "a table that's missing or wrong is refused" with scenarios {
 test "the start can be chosen" with scenarios {
   with_tool(() => {
     expect run_command("town.csv --report --start Mines").stdout
-      .ends_with("No way in from Mines\n  Gate\n  Harbor\n")
+      .contains("No way in from Mines\n  Gate\n  Harbor\n\nStairs\n")
     expect run_command("town.csv --start Moon") == refused(2, "no zone is named \"Moon\"")
   })
 }

@@ -1,6 +1,7 @@
 // An atlas's findings, in words.
 import ./atlas { Atlas }
 import ./compass
+import ./marks
 import ./portals { Reason }
 import ./world { Exit }
 
@@ -22,10 +23,11 @@ pub fn sections(atlas: Atlas) -> List<Section> {
   start = atlas.world.names[atlas.start]
   one_way = atlas.passages.filter(passage => not passage.is_two_way)
   all: List<Section> = [
-    Section { title: "Portals", entries: portal_entries(atlas) },
+    Section { title: "Portals", entries: pair_entries(atlas, :portal) },
     Section { title: "One-way passages", entries: one_way.map(way => exit_words(atlas, way.exit)) },
     Section { title: "No way back to {start}", entries: lacking(atlas, atlas.reach.has_way_back) },
     Section { title: "No way in from {start}", entries: lacking(atlas, atlas.reach.has_way_in) },
+    Section { title: "Stairs", entries: pair_entries(atlas, :stair) },
   ]
 
   all.filter(section => not section.entries.is_empty())
@@ -51,14 +53,26 @@ pub fn floor_name(floor: Int) -> Text {
   if floor == 0 { "Ground floor" } else if floor > 0 { "Floor +{floor}" } else { "Floor {floor}" }
 }
 
-fn portal_entries(atlas: Atlas) -> List<Text> {
-  var entries = List<Text>()
-  for index, passage in atlas.passages {
-    reason = atlas.reasons[index] else continue
-    entries.push("{exit_words(atlas, passage.exit)}. {reason_words(atlas, reason)}")
+fn pair_entries(atlas: Atlas, kind: marks.Kind) -> List<Text> {
+  marks.pairs(atlas).filter(pair => pair.kind == kind).map(pair => pair_words(atlas, pair))
+}
+
+// Says where a stair or a portal leads, and why a portal is one.
+pub fn pair_words(atlas: Atlas, pair: marks.Pair) -> Text {
+  passage = atlas.passages[pair.passage]
+  exit = passage.exit
+  back = if passage.is_two_way {
+    " and back (line {atlas.world.line_of(exit.reversed())})"
+  } else {
+    ""
   }
 
-  entries
+  detail = match atlas.reasons[pair.passage] {
+    some(reason) => reason_words(atlas, reason)
+    none => "{floor_name(atlas.cells[exit.from].floor)} to {floor_name(atlas.cells[exit.to].floor).lower_ascii()}."
+  }
+
+  "{pair.label}: {exit_words(atlas, exit)}{back}. {detail}"
 }
 
 fn reason_words(atlas: Atlas, reason: Reason) -> Text {

@@ -1,20 +1,26 @@
 import ./atlas
 import ./samples { world_of }
 
-fn explained(rows: Str) -> Text { portal_entries(atlas.build(world_of(rows), 0)).join("\n") }
+fn explained(rows: Str) -> Text {
+  pair_entries(atlas.build(world_of(rows), 0), :portal).join("\n")
+}
 
 test "a contradiction is told as a walk" {
   expect explained("A n B; B n C; C e D; D n A")
-    == "D north to A (line 5). Contradiction: from D, north 3 times to C, east to D is a loop that goes east but never west."
+    == "P1: D north to A (line 5). Contradiction: from D, north 3 times to C, east to D is a loop that goes east but never west."
   expect explained("A u B; B e A")
-    == "B east to A (line 3). Contradiction: from B, east to A, up to B is a loop that goes up but never down."
+    == "P1: B east to A (line 3). Contradiction: from B, east to A, up to B is a loop that goes up but never down."
   expect explained("A d A")
-    == "A down to A (line 2). Contradiction: from A, down to A is a loop that goes down but never up."
+    == "P1: A down to A (line 2). Contradiction: from A, down to A is a loop that goes down but never up."
 }
 
 test "a collision names the exit that has the side" {
   expect explained("A n B; A n C")
-    == "A north to C (line 3). Collision: the north side of A is taken by A north to B (line 2)."
+    == "P1: A north to C (line 3). Collision: the north side of A is taken by A north to B (line 2)."
   expect explained("A n C; B n C")
-    == "B north to C (line 3). Collision: the south side of C is taken by A north to C (line 2)."
+    == "P1: B north to C (line 3). Collision: the south side of C is taken by A north to C (line 2)."
+}
+
+test "a two-way portal gives both of its lines" {
+  expect explained("A=n=B; A=n=C").starts_with("P1: A north to C (line 4) and back (line 5). ")
 }

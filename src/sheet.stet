@@ -1,13 +1,18 @@
 // Turns cells into pixels: a panel for each floor, and a box for each zone.
 import ./atlas { Atlas }
 import ./lettering
+import ./marks { Mark }
 import ./shelves { Extent }
 import ./world { Zone }
 
 pub const name_size = 12
 pub const line_height = 14
+pub const mark_size = 10
+const mark_height = 16
+const mark_gap = 3
 const zone_width = 116
 const padding = 7
+const inner_width = zone_width - 2 * padding
 const least_height = 42
 const gutter = 40
 const panel_margin = 28
@@ -20,10 +25,29 @@ pub fn Rect.right(self) -> Int { @left + @width }
 pub fn Rect.bottom(self) -> Int { @top + @height }
 pub fn Rect.center(self) -> Point { Point { x: @left + @width / 2, y: @top + @height / 2 } }
 
-// What's written in a zone's box.
-pub data Face { lines: List<Text> }
+// What's inside a zone's box: its name, and rows of marks below that.
+pub data Face { lines: List<Text>, marks: List<PlacedMark>, height: Int }
 
-pub fn Face.height(self) -> Int { @lines.size * line_height }
+// The box is measured from the middle of the face's top edge.
+pub data PlacedMark { mark: Mark, box: Rect }
+
+fn Face.new(name: Str, marks: [Mark]) -> Face {
+  lines = lettering.wrap(name, name_size, inner_width)
+  var placed = List<PlacedMark>(), height = lines.size * line_height
+  widest = marks.map(mark => lettering.width(mark.caption(), mark_size)).max() else 0
+  pitch = widest + 10 + mark_gap
+  for row in marks.chunks(max((inner_width + mark_gap) / pitch, 1)) {
+    for index, mark in row {
+      left = index * pitch - (row.size * pitch - mark_gap) / 2
+      box = Rect { left, top: height + mark_gap, width: pitch - mark_gap, height: mark_height }
+      placed.push(PlacedMark { mark, box })
+    }
+
+    height += mark_gap + mark_height
+  }
+
+  Face { lines, marks: placed, height }
+}
 
 // Row n reaches from row_tops[n] to a gutter before row_tops[n + 1].
 pub data Panel { floor: Int, frame: Rect, row_tops: List<Int> }
@@ -33,10 +57,8 @@ pub data Sheet { extent: Extent, panels: List<Panel>, boxes: List<Rect>, faces: 
 // The highest floor comes first.
 pub fn measure(atlas: Atlas) -> Sheet {
   cells = atlas.cells
-  faces = atlas.world.names.map(name => Face {
-    lines: lettering.wrap(name, name_size, zone_width - 2 * padding),
-  })
-
+  zone_marks = marks.by_zone(atlas)
+  faces = List.filled_by(cells.size, zone => Face(atlas.world.names[zone], zone_marks[zone]))
   by_floor = List.filled_by(cells.size, zone => Zone(zone)).group_by(zone => cells[zone].floor)
   floors = by_floor.entry_list().sorted_by(entry => -entry.key)
 
@@ -64,7 +86,7 @@ fn measure_panel(atlas: Atlas, faces: [Face], floor: Int, zones: [Zone]) -> Pane
   for zone in zones {
     cell = atlas.cells[zone]
     heights.grow_to(cell.row + 1, least_height)
-    heights[cell.row] = max(heights[cell.row], faces[zone].height() + 2 * padding)
+    heights[cell.row] = max(heights[cell.row], faces[zone].height + 2 * padding)
     columns = max(columns, cell.column + 1)
   }
 

@@ -8,6 +8,13 @@ text { font-family: Helvetica, Arial, "Liberation Sans", sans-serif; fill: #2b2a
 .zone > rect { fill: #fff; stroke: #4a463d; stroke-width: 1.5 }
 .zone > text { text-anchor: middle }
 .start > rect { fill: #fff0b8; stroke-width: 3 }
+.stair { color: #1f6f6b }
+.portal { color: #7a3db8 }
+.chip { fill: currentColor; stroke: currentColor }
+.mark text { fill: #fff; font-weight: bold; text-anchor: middle }
+.arrival .chip { fill: #fff }
+.arrival text { fill: currentColor }
+.mark:target .chip { stroke: #ffb000; stroke-width: 4 }
 polyline { fill: none; stroke-linejoin: round }
 .casing { stroke: #fbf8ef; stroke-width: 10 }
 .way { stroke: #6d6657; stroke-width: 3 }

@@ -2,11 +2,12 @@
 import markup
 import ./atlas { Atlas }
 import ./lettering
+import ./marks { Mark }
 import ./passages { Passage }
 import ./report
 import ./routes
 import ./sheet { Panel, Point, Rect, Sheet }
-import ./world { Zone }
+import ./world { Exit, Zone }
 
 const style: Html = embed "style.html"
 const margin = 24
@@ -53,7 +54,7 @@ fn draw_panel(panel: Panel) -> Html {
 
 fn draw_zone(atlas: Atlas, page: Sheet, zone: Zone) -> Html {
   (box, face) = (page.boxes[zone], page.faces[zone])
-  top = box.center().y - face.height() / 2
+  top = box.center().y - face.height / 2
   var lines = List<Html>()
   for index, line in face.lines {
     baseline = top + index * sheet.line_height + sheet.name_size - 1
@@ -62,11 +63,32 @@ fn draw_zone(atlas: Atlas, page: Sheet, zone: Zone) -> Html {
     )
   }
 
+  chips = face.marks.map(placed => {
+    moved = Rect { ..placed.box, left: box.center().x + placed.box.left, top: top + placed.box.top }
+    draw_mark(atlas, placed.mark, moved)
+  })
+
   class = if zone == atlas.start { "zone start" } else { "zone" }
   """
-    <g class="{class}"><title>{atlas.world.names[zone]}</title>{rect("box", box, 3)}{lines}</g>
+    <g class="{class}"><title>{atlas.world.names[zone]}</title>{rect("box", box, 3)}{lines}{chips}</g>
 
     """
+}
+
+// Clicking a mark jumps to its partner.
+fn draw_mark(atlas: Atlas, mark: Mark, box: Rect) -> Html {
+  Mark { pair, is_far_end, leaving } = mark
+  (end, other_end) = if is_far_end { ("b", "a") } else { ("a", "b") }
+  exits: List<Exit> = if leaving is some(exit) { [exit] } else { [] }
+  class = if leaving is none { "{pair.kind.name} arrival" } else { "{pair.kind.name}" }
+  radius = if pair.kind == :portal { box.height / 2 } else { 1 }
+  """
+    <a class="mark {class}" id="mark-{pair.label}-{end}" href="#mark-{pair.label}-{other_end}" data-lines="{markup.attribute_text(line_list(atlas, exits))}"><title>{report.pair_words(atlas, pair)}</title>{rect("chip", box, radius)}<text x="{box.center().x}" y="{box.bottom() - 4}" font-size="{sheet.mark_size}">{mark.caption()}</text></a>
+    """
+}
+
+fn line_list(atlas: Atlas, exits: [Exit]) -> Text {
+  exits.map(exit => "{atlas.world.line_of(exit)}").join(" ")
 }
 
 fn draw_corridors(atlas: Atlas, page: Sheet) -> List<Html> {
@@ -83,7 +105,7 @@ fn draw_corridors(atlas: Atlas, page: Sheet) -> List<Html> {
 // The casing is the panel's color, so where two corridors cross, one seems to bridge the other.
 fn draw_corridor(atlas: Atlas, passage: Passage, route: [Point]) -> Html {
   exits = passage.exits()
-  lines = exits.map(exit => "{atlas.world.line_of(exit)}").join(" ")
+  lines = line_list(atlas, exits)
   tip = exits.map(exit => report.exit_words(atlas, exit)).join("\n")
   points = route.map(point => "{point.x},{point.y}").join(" ")
   class = if passage.is_two_way { "corridor" } else { "corridor one-way" }
