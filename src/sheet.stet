@@ -25,6 +25,10 @@ pub fn Rect.right(self) -> Int { @left + @width }
 pub fn Rect.bottom(self) -> Int { @top + @height }
 pub fn Rect.center(self) -> Point { Point { x: @left + @width / 2, y: @top + @height / 2 } }
 
+pub fn Rect.grown(self, by: Int) -> Rect {
+  Rect { left: @left - by, top: @top - by, width: @width + 2 * by, height: @height + 2 * by }
+}
+
 // What's inside a zone's box: its name, and rows of marks below that.
 pub data Face { lines: List<Text>, marks: List<PlacedMark>, height: Int }
 
@@ -71,7 +75,14 @@ pub fn measure(atlas: Atlas) -> Sheet {
   var boxes = List.filled(cells.size, Rect { left: 0, top: 0, width: 0, height: 0 })
   for index, corner in packing.corners {
     edit panel = panels[index]
-    panel.frame = Rect { ..panel.frame, left: corner.left, top: corner.top }
+    room = packing.room(index)
+    panel.frame = Rect {
+      left: corner.left,
+      top: corner.top,
+      width: room.width,
+      height: room.height,
+    }
+
     for zone in floors[index].value {
       boxes[zone] = panel.cell(cells[zone].column, cells[zone].row)
     }

@@ -2,24 +2,30 @@
 import markup
 import ./atlas { Atlas }
 import ./lettering
+import ./margins
 import ./marks { Mark }
 import ./passages { Passage }
 import ./report
 import ./routes
-import ./sheet { Panel, Point, Rect, Sheet }
+import ./sheet { Panel, Rect, Sheet }
 import ./world { Exit, Zone }
 
 const style: Html = embed "style.html"
 const margin = 24
-const header_height = 64
+const header_height = 60
 
 pub fn draw(atlas: Atlas, title: Str) -> Text {
   page = sheet.measure(atlas)
   summary = report.summary(atlas)
-  inner_width =
-    max(page.extent.width, max(lettering.width(title, 30), lettering.width(summary, 12)))
-  width = inner_width + 2 * margin
-  height = header_height + page.extent.height + 2 * margin
+  heading_width = max(lettering.width(title, 30), lettering.width(summary, 12))
+  inner_width = max(page.extent.width, max(heading_width, margins.least_width))
+  legend = margins.legend(inner_width)
+  findings = margins.findings(report.sections(atlas), inner_width)
+
+  legend_top = margin + header_height
+  map_top = legend_top + legend.height + 16
+  findings_top = map_top + page.extent.height
+  (width, height) = (inner_width + 2 * margin, findings_top + findings.height + margin)
 
   panels = page.panels.map(panel => draw_panel(panel))
   zones = List.filled_by(page.boxes.size, zone => draw_zone(atlas, page, zone))
@@ -31,8 +37,10 @@ pub fn draw(atlas: Atlas, title: Str) -> Text {
     <rect class="paper" width="{width}" height="{height}"/>
     <text class="title" x="{margin}" y="{margin + 24}">{title}</text>
     <text class="note" x="{margin}" y="{margin + 46}">{summary}</text>
-    <g transform="translate({margin} {margin + header_height})">
-    {panels}{draw_corridors(atlas, page)}{zones}</g>
+    <g transform="translate({margin} {legend_top})">{legend.markup}</g>
+    <g transform="translate({margin} {map_top})">
+    {panels}{shade_zones(atlas, page)}{draw_corridors(atlas, page)}{zones}</g>
+    <g transform="translate({margin} {findings_top})">{findings.markup}</g>
     </svg>
 
     """
@@ -52,6 +60,16 @@ fn draw_panel(panel: Panel) -> Html {
     """
 }
 
+// The shade under zones with no way back joins up with that under their corridors, into areas.
+fn shade_zones(atlas: Atlas, page: Sheet) -> List<Html> {
+  var shades = List<Html>()
+  for zone, box in page.boxes {
+    if not atlas.reach.has_way_back[zone] { shades.push(rect("shade", box.grown(12), 14)) }
+  }
+
+  shades
+}
+
 fn draw_zone(atlas: Atlas, page: Sheet, zone: Zone) -> Html {
   (box, face) = (page.boxes[zone], page.faces[zone])
   top = box.center().y - face.height / 2
@@ -68,7 +86,10 @@ fn draw_zone(atlas: Atlas, page: Sheet, zone: Zone) -> Html {
     draw_mark(atlas, placed.mark, moved)
   })
 
-  class = if zone == atlas.start { "zone start" } else { "zone" }
+  var class = "zone"
+  if zone == atlas.start { class.add(" start") }
+  if not atlas.reach.has_way_back[zone] { class.add(" no-way-back") }
+  if not atlas.reach.has_way_in[zone] { class.add(" no-way-in") }
   """
     <g class="{class}"><title>{atlas.world.names[zone]}</title>{rect("box", box, 3)}{lines}{chips}</g>
 
@@ -91,24 +112,27 @@ fn line_list(atlas: Atlas, exits: [Exit]) -> Text {
   exits.map(exit => "{atlas.world.line_of(exit)}").join(" ")
 }
 
-fn draw_corridors(atlas: Atlas, page: Sheet) -> List<Html> {
-  var corridors = List<Html>()
+fn draw_corridors(atlas: Atlas, page: Sheet) -> Html {
+  var shades = List<Html>(), corridors = List<Html>()
   for index, passage in atlas.passages {
-    if atlas.reasons[index] is none and not passage.exit.direction.is_stair() {
-      corridors.push(draw_corridor(atlas, passage, routes.of(page, passage.exit)))
-    }
+    if atlas.reasons[index] is not none or passage.exit.direction.is_stair() { continue }
+    points = routes.of(page, passage.exit).map(point => "{point.x},{point.y}").join(" ")
+    is_stranded = not atlas.reach.has_way_back[passage.exit.from]
+    if is_stranded { shades.push("<polyline class='shade' points='{points}'/>") }
+    corridors.push(draw_corridor(atlas, passage, points, is_stranded))
   }
 
-  corridors
+  "{shades}{corridors}"
 }
 
-// The casing is the panel's color, so where two corridors cross, one seems to bridge the other.
-fn draw_corridor(atlas: Atlas, passage: Passage, route: [Point]) -> Html {
+// The casing is the ground's color, so where two corridors cross, one seems to bridge the other.
+fn draw_corridor(atlas: Atlas, passage: Passage, points: Str, is_stranded: Bool) -> Html {
   exits = passage.exits()
   lines = line_list(atlas, exits)
   tip = exits.map(exit => report.exit_words(atlas, exit)).join("\n")
-  points = route.map(point => "{point.x},{point.y}").join(" ")
-  class = if passage.is_two_way { "corridor" } else { "corridor one-way" }
+  var class = "corridor"
+  if not passage.is_two_way { class.add(" one-way") }
+  if is_stranded { class.add(" stranded") }
   """
     <g class="{class}" data-lines="{markup.attribute_text(lines)}"><title>{tip}</title><polyline class="casing" points="{points}"/><polyline class="way" points="{points}"/></g>
 

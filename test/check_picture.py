@@ -2,6 +2,7 @@
 import collections
 import csv
 import os
+import re
 import subprocess
 import xml.etree.ElementTree as ET
 
@@ -122,6 +123,32 @@ def check_marks(picture, exits):
     return shown
 
 
+def reached(start, moves):
+    onward = collections.defaultdict(list)
+    for here, there in moves:
+        onward[here].append(there)
+    seen, due = {start}, [start]
+    while due:
+        new = set(onward[due.pop()]) - seen
+        seen |= new
+        due += new
+    return seen
+
+
+def check_findings(picture, rows):
+    way_in = reached(rows[0][0], [(start, end) for start, _, end in rows])
+    way_back = reached(rows[0][0], [(end, start) for start, _, end in rows])
+    for name, group in picture.zones.items():
+        assert ("no-way-in" in classes(group)) == (name not in way_in), name
+        assert ("no-way-back" in classes(group)) == (name not in way_back), name
+
+    [findings] = picture.having("findings")
+    words = " ".join(text.text for text in findings)
+    explained = re.findall(r"\b(P\d+): .*?\)\. (?:Contradiction|Collision): ", words)
+    portals = [mark for mark in picture.having("portal") if mark.tag == SVG + "a"]
+    assert set(explained) == {mark.find(SVG + "text").text.split()[0] for mark in portals}
+
+
 def draw_and_check(rows):
     """Runs the built program on these (from, direction, to) rows, and returns its Picture."""
     rows = list(dict.fromkeys(rows))
@@ -134,4 +161,5 @@ def draw_and_check(rows):
     assert set(picture.zones) == {name for start, _, end in rows for name in (start, end)}
     shown = check_corridors(picture, exits) + check_marks(picture, exits)
     assert sorted(shown) == sorted(exits), "an exit is missing, or is shown twice"
+    check_findings(picture, rows)
     return picture
