@@ -42,6 +42,8 @@ pub fn Direction.along(self, axis: Axis) -> Sign {
 
 pub fn Direction.is_stair(self) -> Bool { @floors != 0 }
 
+pub fn Direction.is_diagonal(self) -> Bool { @columns != 0 and @rows != 0 }
+
 // The direction in which an axis counts.
 pub table forward(axis: Axis) -> Direction {
   :column => :east

@@ -4,12 +4,18 @@
 // row. Such a set is a lane. Only whole lanes move, so the corridors keep their directions.
 import ./compass { Axis }
 import ./groups { Groups }
-import ./spacing { Gap, Spacing }
+import ./spacing { Gap, Pull, Spacing }
 import ./world { Exit, Zone }
+
+// A stretched diagonal is harder to read than a stretched straight corridor, so it pulls harder.
+const diagonal_strength = 3
+
+// Compacting one axis can make room on the other, but later passes gain little.
+const compacting_passes = 3
 
 pub data Spot { column: Int, row: Int }
 
-type Lanes { groups: Groups, corridor_gaps: List<Gap>, spacing: Spacing }
+type Lanes { groups: Groups, pulls: List<Pull>, spacing: Spacing }
 
 // `lanes` has the columns and then the rows. An axis here is an index into it.
 type Island { zone_count: Size, corridors: List<Exit>, lanes: List<Lanes> }
@@ -17,7 +23,7 @@ type Island { zone_count: Size, corridors: List<Exit>, lanes: List<Lanes> }
 // Returns a spot for each zone, counting from 0. The corridors mustn't contradict or collide.
 pub fn lay_out(zone_count: Size, corridors: [Exit]) -> List<Spot> {
   var island = Island(zone_count, corridors)
-  for axis in 0..2 { island.separate(axis) }
+  island.compact()
   List.filled_by(zone_count, zone => Spot { column: island.at(0, zone), row: island.at(1, zone) })
 }
 
@@ -29,19 +35,22 @@ fn Island.new(zone_count: Size, corridors: [Exit]) -> Island {
 fn Lanes.new(zone_count: Size, corridors: [Exit], axis: Axis) -> Lanes {
   level = corridors.filter(exit => exit.direction.along(axis) == 0)
   lanes = groups.linked(zone_count, level.map(exit => exit.ends()))
-  var corridor_gaps = List<Gap>()
+  var pulls = List<Pull>()
   for exit in corridors {
     if exit.direction.along(axis) == 0 { continue }
     onward = exit.facing_forward(axis)
-    corridor_gaps.push(Gap {
+    strength = if exit.direction.is_diagonal() { diagonal_strength } else { 1 }
+    pulls.push(Pull {
       before: lanes.of_item[onward.from],
       after: lanes.of_item[onward.to],
-      least: 1,
+      strength,
     })
   }
 
-  spacing = Spacing.pushed_apart(List.filled(lanes.members.size, 0), corridor_gaps)
-  Lanes { groups: lanes, corridor_gaps, spacing }
+  var spacing =
+    Spacing.pushed_apart(List.filled(lanes.members.size, 0), pulls.map(pull => pull.gap()))
+  spacing.tighten(pulls)
+  Lanes { groups: lanes, pulls, spacing }
 }
 
 fn Island.lane(self, axis: Size, zone: Zone) -> Size { @lanes[axis].groups.of_item[zone] }
@@ -50,13 +59,21 @@ fn Island.at(self, axis: Size, zone: Zone) -> Int {
   @lanes[axis].spacing.positions[@lane(axis, zone)]
 }
 
-// Moves apart any lanes of this axis that lie on top of one another, and keeps the order of all
-// that face each other. After this has run on both axes, no two zones share a spot and no straight
-// corridor touches a third zone, and running it again keeps that so.
+fn Island.compact(edit self) {
+  for _ in 0..compacting_passes {
+    for axis in 0..2 { @separate(axis) }
+  }
+}
+
+// Moves apart any lanes of this axis that lie on top of one another, and then makes the corridors
+// as short as they can be while lanes that face each other keep their order. After this has run on
+// both axes, no two zones share a spot and no straight corridor touches a third zone, and running
+// it again keeps that so.
 fn Island.separate(edit self, axis: Size) {
-  gaps = @lanes[axis].corridor_gaps + @facing_gaps(axis)
-  edit spacing = @lanes[axis].spacing
-  spacing = Spacing.pushed_apart(spacing.positions, gaps)
+  gaps = @lanes[axis].pulls.map(pull => pull.gap()) + @facing_gaps(axis)
+  edit lanes = @lanes[axis]
+  lanes.spacing = Spacing.pushed_apart(lanes.spacing.positions, gaps)
+  lanes.spacing.tighten(lanes.pulls)
 }
 
 // Sweeps along the axis, and returns a gap between each lane and those that it sees behind it.

@@ -4,7 +4,7 @@ import ./compass { Cell }
 import ./groups { Groups }
 import ./island { Spot }
 import ./shelves
-import ./spacing { Gap, Spacing }
+import ./spacing { Gap, Pull, Spacing }
 import ./world { Exit }
 
 // `drawn` has the corridors and stairs, which mustn't contradict or collide.
@@ -68,10 +68,10 @@ fn island_floors(islands: Groups, stairs: [Exit], portals: [Exit]) -> List<Int> 
   count = islands.members.size
   climbs = stairs.map(stair => {
     upward = stair.facing_forward(:floor)
-    Gap { before: islands.of_item[upward.from], after: islands.of_item[upward.to], least: 1 }
+    Pull { before: islands.of_item[upward.from], after: islands.of_item[upward.to], strength: 1 }
   })
 
-  var heights = Spacing.pushed_apart(List.filled(count, 0), climbs)
+  var heights = Spacing.pushed_apart(List.filled(count, 0), climbs.map(climb => climb.gap()))
   var joined = graph.UnionFind.new()
   for climb in climbs { _ = joined.union(climb.before, climb.after) }
 
@@ -87,6 +87,7 @@ fn island_floors(islands: Groups, stairs: [Exit], portals: [Exit]) -> List<Int> 
     }
   }
 
+  heights.tighten(climbs)
   parts = groups.linked(count, heights.gaps.map(gap => (Int(gap.before), Int(gap.after))))
   List.filled_by(count, index => {
     first = parts.members[parts.of_item[index]][0]

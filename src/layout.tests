@@ -50,6 +50,19 @@ test "a corridor stretches to keep two zones apart" {
   expect sketch("A s D; D e E; A e B; B s C") == "A.B/DEC"
 }
 
+test "a corridor is no longer than it has to be" {
+  expect sketch("A e B; B e C; C s D; D w E") == "ABC/.ED"
+}
+
+test "a straight corridor stretches before a diagonal one does" {
+  expect sketch("A e B; B e C; C e D; A se E; E e F; F ne D") == "ABCD/.EF"
+  expect sketch("A e B; B e C; C e D; D e G; A se E; E e F; F ne G") == "ABCDG/.E.F"
+}
+
+test "a stair is no longer than it has to be" {
+  expect floors("A u B; B u C; D u C") == [0, 1, 2, 1]
+}
+
 test "stairs lead to other floors" {
   expect floors("A u B; B e C; C u D; A d E") == [0, 1, 1, 2, -1]
   expect floors("A u B; B u C; A u C") == [0, 1, 2]

@@ -1,8 +1,15 @@
 // Positions along one axis, for items that have to keep a least distance from one another.
 import graph
+import ./groups
 
 // `after` has to be at least `least` beyond `before`.
 pub data Gap { before: Size, after: Size, least: Size }
+
+// A wish for `after` to be close to `before`. Some gap has to keep it from passing `before`.
+pub data Pull { before: Size, after: Size, strength: Size }
+
+// The gap that keeps a pull's ends in different places.
+pub fn Pull.gap(self) -> Gap { Gap { before: @before, after: @after, least: 1 } }
 
 // The positions always satisfy all of the gaps.
 pub type Spacing {
@@ -105,4 +112,61 @@ pub fn Spacing.keep_first(edit self, count: Size) {
     gap = @gaps.pop() else panic("there are more than count")
     _ = @leaving[gap.before].pop()
   }
+}
+
+pub fn Spacing.strain(self, pulls: [Pull]) -> Int {
+  pulls.sum(pull => pull.strength * (@positions[pull.after] - @positions[pull.before]))
+}
+
+// Moves items until the strain is the least that the gaps allow. Afterward the lowest position
+// is 0.
+//
+// Only distances matter, so it's enough to move items forward. When no set of them gains by a step
+// forward, no positions are better.
+pub fn Spacing.tighten(edit self, pulls: [Pull]) {
+  var gains = List.filled(@positions.size, 0)
+  for pull in pulls {
+    gains[pull.before] += pull.strength
+    gains[pull.after] -= pull.strength
+  }
+
+  loop {
+    blocks = @blocks_to_advance(gains)
+    if blocks.is_empty() { break }
+    for block in blocks { @advance(block) }
+  }
+
+  @start_at_zero()
+}
+
+fn Spacing.slack(self, gap: Gap) -> Int {
+  @positions[gap.after] - @positions[gap.before] - gap.least
+}
+
+// Finds the set of items that gains most by a step forward, given that each takes along those that
+// it presses on. That's a minimum cut. The set comes split into blocks that can move separately.
+fn Spacing.blocks_to_advance(self, gains: [Int]) -> List<List<Int>> {
+  (source, sink) = (gains.size, gains.size + 1)
+  pressing = @gaps.filter(gap => @slack(gap) == 0).map(gap => (Int(gap.before), Int(gap.after)))
+  var edges = copy pressing, capacities = List.filled(pressing.size, u32.max_value())
+  for item, gain in gains {
+    if gain == 0 { continue }
+    edges.push(if gain > 0 { (source, item) } else { (item, sink) })
+    capacities.push(u32(gain.abs()))
+  }
+
+  network = graph.Network.from_edges(gains.size + 2, edges) else panic("gaps join known items")
+  is_moving = network.max_flow(source, sink, capacities).is_source_side
+  blocks = groups.linked(gains.size, pressing.filter(((before, _)) => is_moving[before]))
+  blocks.members.filter(block => is_moving[block[0]])
+}
+
+// Moves the items forward together until one of them presses on something else.
+fn Spacing.advance(edit self, block: [Int]) {
+  members = Set.of(block)
+  ahead = block
+    .flat_map(item => @leaving[item].map(index => @gaps[index]))
+    .filter(gap => not members.has(gap.after))
+  distance = ahead.map(gap => @slack(gap)).min() else panic("a gap limits every pull")
+  for item in block { @positions[item] += distance }
 }

@@ -23,3 +23,18 @@ test "a gap is either satisfied, or refused for an impossible ring" (wishes: Lis
     expect is_satisfied(earlier.gaps + [gap], spacing.positions)
   }
 }
+
+test "tightening finds the least strain" (wishes: List<Wish>) {
+  forward = wishes.filter(wish => wish.before < wish.after)
+  gaps = forward.map(wish => Gap { before: wish.before, after: wish.after, least: 1 })
+  pulls = forward.map(wish => Pull { before: wish.before, after: wish.after, strength: wish.least })
+  var spacing = Spacing.pushed_apart([0, 7, 3, 20, 11], gaps)
+  spacing.tighten(pulls)
+  expect is_satisfied(gaps, spacing.positions)
+
+  // Five items never need more than five places, so this tries every arrangement.
+  for code in 0..3125 {
+    other = [code % 5, code / 5 % 5, code / 25 % 5, code / 125 % 5, code / 625]
+    if is_satisfied(gaps, other) { expect spacing.strain(pulls) <= Spacing(other).strain(pulls) }
+  }
+}
