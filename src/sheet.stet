@@ -1,5 +1,6 @@
 // Turns cells into pixels: a panel for each floor, and a box for each zone.
 import ./atlas { Atlas }
+import ./compass { Cell }
 import ./lettering
 import ./marks { Mark }
 import ./shelves { Extent }
@@ -14,7 +15,8 @@ const zone_width = 116
 const padding = 7
 const inner_width = zone_width - 2 * padding
 const least_height = 42
-const gutter = 40
+pub const gutter = 40
+pub const column_pitch = zone_width + gutter
 const panel_margin = 28
 const panel_heading = 30
 
@@ -54,9 +56,13 @@ fn Face.new(name: Str, marks: [Mark]) -> Face {
 }
 
 // Row n reaches from row_tops[n] to a gutter before row_tops[n + 1].
-pub data Panel { floor: Int, frame: Rect, row_tops: List<Int> }
+pub data Panel { floor: Int, frame: Rect, row_tops: List<Int>, occupied: Set<Cell> }
 
 pub data Sheet { extent: Extent, panels: List<Panel>, boxes: List<Rect>, faces: List<Face> }
+
+pub fn Sheet.panel(self, floor: Int) -> read Panel {
+  @panels[@panels.partition_point(panel => panel.floor > floor)]
+}
 
 // The highest floor comes first.
 pub fn measure(atlas: Atlas) -> Sheet {
@@ -104,15 +110,16 @@ fn measure_panel(atlas: Atlas, faces: [Face], floor: Int, zones: [Zone]) -> Pane
   var row_tops: List<Int> = [panel_heading + panel_margin]
   for row, height in heights { row_tops.push(row_tops[row] + height + gutter) }
 
-  width = columns * (zone_width + gutter) - gutter + 2 * panel_margin
+  width = columns * column_pitch - gutter + 2 * panel_margin
   height = row_tops[heights.size] - gutter + panel_margin
-  Panel { floor, frame: Rect { left: 0, top: 0, width, height }, row_tops }
+  occupied = Set.of(zones.map(zone => atlas.cells[zone]))
+  Panel { floor, frame: Rect { left: 0, top: 0, width, height }, row_tops, occupied }
 }
 
 // The box that a zone in this cell would have.
 pub fn Panel.cell(self, column: Int, row: Int) -> Rect {
   Rect {
-    left: @frame.left + panel_margin + column * (zone_width + gutter),
+    left: @frame.left + panel_margin + column * column_pitch,
     top: @frame.top + @row_tops[row],
     width: zone_width,
     height: @row_tops[row + 1] - @row_tops[row] - gutter,

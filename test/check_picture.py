@@ -51,6 +51,16 @@ def door(box, step):
     return tuple((box[i], (box[i] + box[i + 2]) // 2, box[i + 2])[step[i] + 1] for i in (0, 1))
 
 
+def touches(a, b, bounds, box):
+    """Whether the line from a to b, which fills these bounds, meets the box."""
+    sides = {
+        sign((b[0] - a[0]) * (y - a[1]) - (b[1] - a[1]) * (x - a[0]))
+        for x in box[0::2] for y in box[1::2]
+    }
+    meets_bounds = all(bounds[i] <= box[i + 2] and box[i] <= bounds[i + 2] for i in (0, 1))
+    return meets_bounds and sides not in ({1}, {-1})
+
+
 class Picture:
     def __init__(self, path):
         self.elements = list(ET.parse(path).iter())
@@ -71,6 +81,10 @@ class Picture:
     def having(self, class_name):
         return [element for element in self.elements if class_name in classes(element)]
 
+    def portals(self):
+        marks = [mark for mark in self.having("portal") if mark.tag == SVG + "a"]
+        return {mark.find(SVG + "text").text.split()[0] for mark in marks}
+
     def near(self, box):
         return {other for bucket in buckets(box) for other in self.nearby.get(bucket, ())}
 
@@ -90,7 +104,11 @@ def check_corridors(picture, exits):
         assert points[0] == door(picture.boxes[start], STEPS[way]), lines
         assert points[-1] == door(picture.boxes[end], STEPS[OPPOSITE[way]]), lines
         for a, b in zip(points, points[1:]):
-            assert (sign(b[0] - a[0]), sign(b[1] - a[1])) == STEPS[way], lines
+            assert all(sign(b[i] - a[i]) in (0, STEPS[way][i]) for i in (0, 1)), lines
+            bounds = (min(a[0], b[0]), min(a[1], b[1]), max(a[0], b[0]), max(a[1], b[1]))
+            others = picture.near(bounds) - {picture.boxes[start], picture.boxes[end]}
+            assert not any(touches(a, b, bounds, box) for box in others), lines
+        assert tuple(sign(points[-1][i] - points[0][i]) for i in (0, 1)) == STEPS[way], lines
         shown += lines
     return shown
 
@@ -145,8 +163,7 @@ def check_findings(picture, rows):
     [findings] = picture.having("findings")
     words = " ".join(text.text for text in findings)
     explained = re.findall(r"\b(P\d+): .*?\)\. (?:Contradiction|Collision): ", words)
-    portals = [mark for mark in picture.having("portal") if mark.tag == SVG + "a"]
-    assert set(explained) == {mark.find(SVG + "text").text.split()[0] for mark in portals}
+    assert set(explained) == picture.portals()
 
 
 def draw_and_check(rows):

@@ -1,6 +1,7 @@
 #!/usr/bin/env python3
 """Draws the example and many made-up worlds with the built program, and checks each picture."""
 import csv
+import itertools
 import pathlib
 import random
 import sys
@@ -14,6 +15,14 @@ with open(example, newline="", encoding="utf-8") as file:
 
 names = ['</svg> & "Co"', "港の北の門と長い長い桟橋", "W" * 90, "Inn, upstairs", "]]> <!--"]
 draw_and_check([(name, "north", "Hub") for name in names] + [("Hub", "up", "Hub")])
+
+# A diagonal across a full grid, of every small shape and in both slants.
+for width, height in itertools.product(range(2, 7), repeat=2):
+    grid = [(f"{x},{y}", "east", f"{x + 1},{y}") for x in range(width - 1) for y in range(height)]
+    grid += [(f"{x},{y}", "south", f"{x},{y + 1}") for x in range(width) for y in range(height - 1)]
+    grid.append(("0,0", "southeast", f"{width - 1},{height - 1}"))
+    grid.append((f"0,{height - 1}", "northeast", f"{width - 1},0"))
+    assert not draw_and_check(grid).portals()
 
 for seed in range(150):
     rng = random.Random(seed)
