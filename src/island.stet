@@ -2,6 +2,8 @@
 //
 // Zones that north-south corridors join share a column, and zones that east-west ones join share a
 // row. Such a set is a lane. Only whole lanes move, so the corridors keep their directions.
+part untangling
+
 import ./compass { Axis }
 import ./groups { Groups }
 import ./spacing { Gap, Pull, Spacing }
@@ -23,6 +25,7 @@ type Island { zone_count: Size, corridors: List<Exit>, lanes: List<Lanes> }
 // Returns a spot for each zone, counting from 0. The corridors mustn't contradict or collide.
 pub fn lay_out(zone_count: Size, corridors: [Exit]) -> List<Spot> {
   var island = Island(zone_count, corridors)
+  island.untangle()
   island.compact()
   List.filled_by(zone_count, zone => Spot { column: island.at(0, zone), row: island.at(1, zone) })
 }

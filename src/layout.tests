@@ -1,3 +1,4 @@
+import random
 import ./atlas { Atlas }
 import ./samples { Row, world_from, world_of }
 
@@ -47,7 +48,8 @@ test "a corridor stretches to close a loop" {
 }
 
 test "a corridor stretches to keep two zones apart" {
-  expect sketch("A s D; D e E; A e B; B s C") == "A.B/DEC"
+  expect sketch("A s D; D e E; A e B; B s C") == "AB/.C/DE"
+  expect sketch("A e B; B s C; A s D; D e E") == "A.B/DEC"
 }
 
 test "a corridor is no longer than it has to be" {
@@ -82,4 +84,41 @@ test "any table gets a sound layout" (rows: List<Row>) {
 
 test "large tangled worlds get sound layouts" {
   expect_sound(atlas.build(samples.wandering_world(each(0..20), 120), 0))
+}
+
+// Counts the places where a north-south corridor crosses an east-west one.
+fn crossings(map: Atlas) -> Int {
+  var spans = List<(Cell, Cell)>()
+  for index, passage in map.passages {
+    if map.reasons[index] is none {
+      spans.push((map.cells[passage.exit.from], map.cells[passage.exit.to]))
+    }
+  }
+
+  spans.sum(((a, b)) => spans.count(((c, d)) => {
+    a.row == b.row
+      and c.column == d.column
+      and a.floor == c.floor
+      and min(a.column, b.column) < c.column < max(a.column, b.column)
+      and min(c.row, d.row) < a.row < max(c.row, d.row)
+  }))
+}
+
+test "a spiral winds inward without crossing itself" {
+  expect sketch("A e B; B s C; C w D; D n E; E e F; F s G") == ".AB/EF/.G/D.C"
+}
+
+test "branching roads with no loops never cross" {
+  var rng = random.new(each(0..20)), rows = List<Text>()
+  for zone in 1..100 {
+    rows.push("Z{zone - 1 - rng.below(min(zone, 3))}={["n", "e", "s", "w"][rng.below(4)]}=Z{zone}")
+  }
+
+  expect crossings(atlas.build(world_of(rows.join(";")), 0)) == 0
+}
+
+test "corridors that have to cross do, and stay corridors" {
+  ring = "A e N; N e B; B s E; E s C; C w S; S w D; D n W; W n A"
+  map = atlas.build(world_of("{ring}; N s S; W e E"), 0)
+  expect crossings(map) == 1 and map.reasons.all(reason => reason is none)
 }
