@@ -74,23 +74,65 @@ fn Island.compact(edit self) {
 // it again keeps that so.
 fn Island.separate(edit self, axis: Size) {
   gaps = @lanes[axis].pulls.map(pull => pull.gap()) + @facing_gaps(axis)
+  fences = @fence_gaps(axis)
   edit lanes = @lanes[axis]
   lanes.spacing = Spacing.pushed_apart(lanes.spacing.positions, gaps)
+
+  // A fence is only for looks, so it gives way if lanes had to be moved apart through it.
+  for fence in fences {
+    lanes.spacing.add(fence) catch _ {}
+  }
+
   lanes.spacing.tighten(lanes.pulls)
 }
 
-// Sweeps along the axis, and returns a gap between each lane and those that it sees behind it.
-fn Island.facing_gaps(self, axis: Size) -> List<Gap> {
-  (lanes, across) = (@lanes[axis], 1 - axis)
-  var last_seen = List<Size?>.filled(@lanes[across].spacing.extent(), none), gaps = List<Gap>()
-  for lane in lanes.spacing.items_in_order() {
-    places = lanes.groups.members[lane].map(zone => @at(across, zone)).sorted()
-    for place in places[0]..=places[places.size - 1] {
-      if last_seen[place] is some(before) { gaps.push(Gap { before, after: lane, least: 1 }) }
-      last_seen[place] = lane
+// Returns a gap between each lane and those that it faces.
+fn Island.facing_gaps(self, axis: Size) -> List<Gap> { @sweep(axis, @lane_bars(axis), 1) }
+
+// A line across the axis: a lane itself, or a side of the rectangle that a diagonal crosses. It
+// covers these places, which are half a cell apart.
+data Bar { lane: Size, kind: BarKind, first: Int, last: Int }
+
+// In the order that they're swept when they're level, which leaves a lane outside the rectangle.
+type BarKind = far_side | lane | near_side
+
+// Returns gaps that keep out of each diagonal's rectangle whatever is outside it now.
+fn Island.fence_gaps(self, axis: Size) -> List<Gap> {
+  var sides = List<Bar>()
+  for exit in @corridors {
+    if not exit.direction.is_diagonal() { continue }
+    piece = Piece { shape: :link, from: exit.from, to: exit.to, is_diagonal: true }
+    ((near, far), (first, last)) = (@ends(axis, piece), @span(1 - axis, piece))
+    sides.push(Bar { lane: @lane(axis, near), kind: :near_side, first, last })
+    sides.push(Bar { lane: @lane(axis, far), kind: :far_side, first, last })
+  }
+
+  if sides.is_empty() { [] } else { @sweep(axis, sides + @lane_bars(axis), 0) }
+}
+
+fn Island.lane_bars(self, axis: Size) -> List<Bar> {
+  members = @lanes[axis].groups.members
+  List.filled_by(members.size, lane => {
+    places = members[lane].map(zone => 2 * @at(1 - axis, zone)).sorted()
+    Bar { lane, kind: :lane, first: places[0], last: places[places.size - 1] }
+  })
+}
+
+// Goes along the axis, and returns a gap between each bar and those that it sees behind it.
+fn Island.sweep(self, axis: Size, bars: [Bar], least: Size) -> List<Gap> {
+  positions = @lanes[axis].spacing.positions
+  var last_seen = List<Size?>.filled(2 * @lanes[1 - axis].spacing.extent(), none)
+  var gaps = List<Gap>()
+  for bar in bars.sorted_by(bar => (positions[bar.lane], Int(bar.kind))) {
+    var previous: Size? = none
+    for edit seen in last_seen[bar.first..bar.last + 1] {
+      if seen != previous and seen is some(before) {
+        gaps.push(Gap { before, after: bar.lane, least })
+      }
+
+      previous = replace(edit seen, bar.lane)
     }
   }
 
-  gaps.dedup()
   gaps
 }

@@ -122,3 +122,7 @@ test "corridors that have to cross do, and stay corridors" {
   map = atlas.build(world_of("{ring}; N s S; W e E"), 0)
   expect crossings(map) == 1 and map.reasons.all(reason => reason is none)
 }
+
+test "two diagonals that needn't cross don't" {
+  expect sketch("A e B; A se C; B sw D") == "A..B/.CD"
+}

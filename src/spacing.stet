@@ -60,10 +60,6 @@ fn Spacing.start_at_zero(edit self) {
 // How many places there are from 0 to the last item.
 pub fn Spacing.extent(self) -> Int { (@positions.max() else -1) + 1 }
 
-pub fn Spacing.items_in_order(self) -> List<Size> {
-  List.filled_by(@positions.size, item => Size(item)).sorted_by(item => @positions[item])
-}
-
 fn Spacing.record(edit self, gap: Gap) {
   @leaving[gap.before].push(@gaps.size)
   @gaps.push(gap)
