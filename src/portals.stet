@@ -2,6 +2,7 @@
 import ./compass { Axis, Direction }
 import ./passages { Passage }
 import ./spacing { Gap, Spacing }
+import ./trust
 import ./world { Exit, Zone }
 
 // Its exits may be a passage's own, or that one reversed.
@@ -11,15 +12,68 @@ pub type Reason =
   // Two corridors that would leave one zone by the same side or corner.
   | collision(wanted: Exit, holder: Exit)
 
-// Returns, for each passage, the reason that it's a portal, or none if it isn't one.
-pub fn choose(zone_count: Size, passages: [Passage]) -> List<Reason?> {
-  // A passage that both of its ends agree on is less likely to be the odd one out.
-  order =
-    List.filled_by(passages.size, index => index).sorted_by(index => not passages[index].is_two_way)
+// The search for fewer portals admits about this many passages in all, which takes some seconds.
+const search_effort = 2_000_000
 
+// Returns, for each passage, the reason that it's a portal, or none if it isn't one.
+//
+// Finding the fewest portals is NP-hard. This admits passages in order of trust, and then tries
+// moving to the back any that's blamed for more exits than it carries.
+pub fn choose(zone_count: Size, passages: [Passage]) -> List<Reason?> {
+  var order = trust.ranking(zone_count, passages)
+  var reasons = admit_in_order(zone_count, passages, order), tried = Set<Size>()
+  while tried.size * (zone_count + passages.size) < search_effort {
+    suspect = most_blamed(passages, reasons, order, tried) else break
+    tried.add(suspect)
+    other_order = order.filter(index => index != suspect) + [suspect]
+    other_reasons = admit_in_order(zone_count, passages, other_order)
+    if portal_exits(passages, other_reasons) < portal_exits(passages, reasons) {
+      (order, reasons) = (other_order, other_reasons)
+    }
+  }
+
+  reasons
+}
+
+fn admit_in_order(zone_count: Size, passages: [Passage], order: [Size]) -> List<Reason?> {
   var geometry = Geometry(zone_count), reasons = List<Reason?>.filled(passages.size, none)
   for index in order { reasons[index] = geometry.admit(passages[index].exit) }
   reasons
+}
+
+fn portal_exits(passages: [Passage], reasons: [Reason?]) -> Int {
+  var total = 0
+  for index, passage in passages {
+    if reasons[index] is not none { total += passage.exits().size }
+  }
+
+  total
+}
+
+// The passage whose removal might free the most exits beyond its own. Ties go to the least trusted.
+fn most_blamed(passages: [Passage], reasons: [Reason?], order: [Size], tried: Set<Size>) -> Size? {
+  var blame = Map<Exit, Int>()
+  for index, passage in passages {
+    reason = reasons[index] else continue
+    for exit in reason.blamed() { blame.get_or_insert(exit, 0) += passage.exits().size }
+  }
+
+  var worst: Size? = none, most = 0
+  for index in reverse order {
+    exit = passages[index].exit
+    gain =
+      (blame.get(exit) else 0) + (blame.get(exit.reversed()) else 0) - passages[index].exits().size
+    if gain > most and not tried.has(index) { (worst, most) = (index, gain) }
+  }
+
+  worst
+}
+
+fn Reason.blamed(self) -> List<Exit> {
+  match self {
+    :contradiction(_, ring) => ring[1..]
+    :collision(_, holder) => [holder]
+  }
 }
 
 // What the passages that have been admitted say about one axis. Gap n comes from step n.

@@ -67,3 +67,32 @@ test "the rest can be drawn, and no portal could join them" (rows: List<Row>) {
   expect can_be_drawn(world.names.size, kept)
   for exit in refused { expect not can_be_drawn(world.names.size, kept + [exit]) }
 }
+
+// A grid of zones named by column and row, with two-way corridors.
+fn grid(size: Int) -> Text {
+  var rows = List<Text>()
+  for a in 0..size {
+    for b in 1..size {
+      rows.extend(["{b - 1}.{a}=e={b}.{a}", "{a}.{b - 1}=s={a}.{b}"])
+    }
+  }
+
+  rows.join(";")
+}
+
+test "one wrong passage is the only portal, even if it's listed first" {
+  expect portal_lines(world_of("4.0=e=0.3; {grid(5)}")) == [2]
+  expect portal_lines(world_of("1.1=e=3.1; {grid(5)}")) == [2]
+  expect portal_lines(world_of("4.4=u=0.0; {grid(5)}")) == [2]
+}
+
+test "a passage that would cost two portals becomes one itself" {
+  // The roads are too long for a look at the neighborhood to tell which is wrong.
+  var rows: List<Text> = ["West=w=East"]
+  for (road, out, back) in [("N", "ne", "se"), ("S", "se", "ne")] {
+    rows.extend(["West={out}={road}0", "{road}150={back}=East"])
+    for at in 0..150 { rows.push("{road}{at}=e={road}{at + 1}") }
+  }
+
+  expect portal_lines(world_of(rows.join(";"))) == [2]
+}
