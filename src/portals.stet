@@ -12,33 +12,38 @@ pub type Reason =
   // Two corridors that would leave one zone by the same side or corner.
   | collision(wanted: Exit, holder: Exit)
 
-// The search for fewer portals admits about this many passages in all, which takes some seconds.
-const search_effort = 2_000_000
+// The search for fewer portals stops after about this many steps, which take some seconds.
+const search_effort = 100_000_000
+
+// Admitting a passage takes about as long as this many pushes.
+const steps_to_admit = 50
+
+data Attempt { order: List<Size>, reasons: List<Reason?>, steps: Int }
 
 // Returns, for each passage, the reason that it's a portal, or none if it isn't one.
 //
 // Finding the fewest portals is NP-hard. This admits passages in order of trust, and then tries
 // moving to the back any that's blamed for more exits than it carries.
 pub fn choose(zone_count: Size, passages: [Passage]) -> List<Reason?> {
-  var order = trust.ranking(zone_count, passages)
-  var reasons = admit_in_order(zone_count, passages, order), tried = Set<Size>()
-  while tried.size * (zone_count + passages.size) < search_effort {
-    suspect = most_blamed(passages, reasons, order, tried) else break
+  var best = admit_in_order(zone_count, passages, trust.ranking(zone_count, passages))
+  var tried = Set<Size>(), effort = search_effort - best.steps
+  while effort > 0 {
+    suspect = most_blamed(passages, best, tried) else break
     tried.add(suspect)
-    other_order = order.filter(index => index != suspect) + [suspect]
-    other_reasons = admit_in_order(zone_count, passages, other_order)
-    if portal_exits(passages, other_reasons) < portal_exits(passages, reasons) {
-      (order, reasons) = (other_order, other_reasons)
-    }
+    other =
+      admit_in_order(zone_count, passages, best.order.filter(index => index != suspect) + [suspect])
+    effort -= other.steps
+    if portal_exits(passages, other.reasons) < portal_exits(passages, best.reasons) { best = other }
   }
 
-  reasons
+  best.reasons
 }
 
-fn admit_in_order(zone_count: Size, passages: [Passage], order: [Size]) -> List<Reason?> {
+fn admit_in_order(zone_count: Size, passages: [Passage], take order: List<Size>) -> Attempt {
   var geometry = Geometry(zone_count), reasons = List<Reason?>.filled(passages.size, none)
   for index in order { reasons[index] = geometry.admit(passages[index].exit) }
-  reasons
+  pushes = geometry.orderings.sum(ordering => ordering.spacing.pushes)
+  Attempt { order, reasons, steps: steps_to_admit * (zone_count + passages.size) + pushes }
 }
 
 fn portal_exits(passages: [Passage], reasons: [Reason?]) -> Int {
@@ -51,15 +56,15 @@ fn portal_exits(passages: [Passage], reasons: [Reason?]) -> Int {
 }
 
 // The passage whose removal might free the most exits beyond its own. Ties go to the least trusted.
-fn most_blamed(passages: [Passage], reasons: [Reason?], order: [Size], tried: Set<Size>) -> Size? {
+fn most_blamed(passages: [Passage], attempt: Attempt, tried: Set<Size>) -> Size? {
   var blame = Map<Exit, Int>()
   for index, passage in passages {
-    reason = reasons[index] else continue
+    reason = attempt.reasons[index] else continue
     for exit in reason.blamed() { blame.get_or_insert(exit, 0) += passage.exits().size }
   }
 
   var worst: Size? = none, most = 0
-  for index in reverse order {
+  for index in reverse attempt.order {
     exit = passages[index].exit
     gain =
       (blame.get(exit) else 0) + (blame.get(exit.reversed()) else 0) - passages[index].exits().size

@@ -15,8 +15,9 @@ pub fn Pull.gap(self) -> Gap { Gap { before: @before, after: @after, least: 1 } 
 pub type Spacing {
   pub readonly positions: List<Int>,
   pub readonly gaps: List<Gap> = [],
-  leaving: List<List<Size>>,  // for each item, the gaps in which it's `before`
-  pushed_by: List<Size>,      // for each item, the gap that last moved it
+  pub readonly pushes: Int = 0,  // how many moves `add` has tried, as a measure of its work
+  leaving: List<List<Size>>,     // for each item, the gaps in which it's `before`
+  pushed_by: List<Size>,         // for each item, the gap that last moved it
 }
 
 // The gaps that rule out a new one. They lead from its `after` to its `before`.
@@ -84,6 +85,7 @@ pub fn Spacing.add(edit self, gap: Gap) {
       fail Blocked { chain }
     }
 
+    @pushes += 1
     moved.push((after, @positions[after]))
     @positions[after] = needed
     @pushed_by[after] = index

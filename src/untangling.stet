@@ -5,7 +5,8 @@
 // only for looks: it may give up, and `Island.separate` is what keeps zones apart.
 part of island
 
-// After tracing this many places, an island is left as it is. That takes some seconds.
+// After tracing this many places, an island is left as it is. Only many thousands of zones
+// get that far.
 const untangling_effort = 20_000_000
 
 // A piece that would take one round past this many places isn't traced, which limits the memory.
