@@ -9,10 +9,19 @@ const clearance = 6
 // A point on a route, which is in the gutter just above or below this row.
 data Waypoint { point: Point, row: Int }
 
+// A gutter has three tracks, this many pixels from its middle, so bent diagonals can run side by
+// side.
+const tracks = [0, -10, 10]
+
+// Remembers where earlier corridors have run.
+pub type Router { taken: Set<Point> = Set() }
+
+pub fn Router.new() -> Router { Router {} }
+
 // A corridor leaves by the side or corner that its direction names, and enters by the opposite one.
 // It's straight, unless it's a diagonal with a zone in its way. Then it bends in the gutters, and
 // never turns back.
-pub fn of(page: Sheet, cells: [Cell], exit: Exit) -> List<Point> {
+pub fn Router.route(edit self, page: Sheet, cells: [Cell], exit: Exit) -> List<Point> {
   (from, to) = (cells[exit.from], cells[exit.to])
   first = Waypoint { point: door(page.boxes[exit.from], exit.direction), row: from.row }
   last = Waypoint { point: door(page.boxes[exit.to], exit.direction.opposite()), row: to.row }
@@ -22,7 +31,7 @@ pub fn of(page: Sheet, cells: [Cell], exit: Exit) -> List<Point> {
   }
 
   // Follow the gutters, but go straight from each bend for as long as the way is clear.
-  stops = [first] + junctions(panel, from, to, exit.direction) + [last]
+  stops = [first] + @take_track(junctions(panel, from, to, exit.direction)) + [last]
   var route: List<Point> = [first.point], bend = 0
   for next in 2..stops.size {
     if is_clear(panel, stops[bend], stops[next], [from, to]) { continue }
@@ -31,6 +40,18 @@ pub fn of(page: Sheet, cells: [Cell], exit: Exit) -> List<Point> {
   }
 
   route + [last.point]
+}
+
+// Moves the waypoints onto the track that earlier corridors have used least.
+fn Router.take_track(edit self, middles: [Waypoint]) -> List<Waypoint> {
+  choices = tracks.map(offset => middles.map(stop => {
+    Waypoint { ..stop, point: Point { x: stop.point.x + offset, y: stop.point.y + offset } }
+  }))
+
+  best = choices.find_min_by(stops => stops.count(stop => @taken.has(stop.point)))
+    else panic("there are tracks")
+  for stop in choices[best] { @taken.add(stop.point) }
+  choices[best]
 }
 
 fn door(box: Rect, side: Direction) -> Point {

@@ -113,11 +113,11 @@ fn line_list(atlas: Atlas, exits: [Exit]) -> Text {
 }
 
 fn draw_corridors(atlas: Atlas, page: Sheet) -> Html {
-  var shades = List<Html>(), corridors = List<Html>()
+  var shades = List<Html>(), corridors = List<Html>(), router = routes.Router()
   for index, passage in atlas.passages {
     if atlas.reasons[index] is not none or passage.exit.direction.is_stair() { continue }
     points =
-      routes.of(page, atlas.cells, passage.exit).map(point => "{point.x},{point.y}").join(" ")
+      router.route(page, atlas.cells, passage.exit).map(point => "{point.x},{point.y}").join(" ")
     is_stranded = not atlas.reach.has_way_back[passage.exit.from]
     if is_stranded { shades.push("<polyline class='shade' points='{points}'/>") }
     corridors.push(draw_corridor(atlas, passage, points, is_stranded))
