@@ -112,12 +112,8 @@ pub fn Spacing.keep_first(edit self, count: Size) {
   }
 }
 
-pub fn Spacing.strain(self, pulls: [Pull]) -> Int {
-  pulls.sum(pull => pull.strength * (@positions[pull.after] - @positions[pull.before]))
-}
-
-// Moves items until the strain is the least that the gaps allow. Afterward the lowest position
-// is 0.
+// Moves items until the strain, which is the sum of each pull's length times its strength, is the
+// least that the gaps allow. Afterward the lowest position is 0.
 //
 // Only distances matter, so it's enough to move items forward. When no set of them gains by a step
 // forward, no positions are better.

@@ -6,6 +6,10 @@ fn is_satisfied(gaps: [Gap], positions: [Int]) -> Bool {
   gaps.all(gap => positions[gap.after] - positions[gap.before] >= gap.least)
 }
 
+fn Spacing.strain(self, pulls: [Pull]) -> Int {
+  pulls.sum(pull => pull.strength * (@positions[pull.after] - @positions[pull.before]))
+}
+
 test "a gap is either satisfied, or refused for an impossible ring" (wishes: List<Wish>) {
   var spacing = Spacing(List.filled(5, 0))
   for wish in wishes {
