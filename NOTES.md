@@ -6,7 +6,8 @@ The spec is a short brief. These are the readings that the program follows.
 - **What does the table look like?** It's taken to be CSV with the columns `from`, `direction` and
   `to`, and one exit in each row.
 - **Does "northeast" mean exactly 45 degrees?** It's taken to mean some rows north and some columns
-  east. Holding it to 45 degrees would turn many more exits into portals.
+  east. Holding it to 45 degrees would turn many more exits into portals. So a stretched diagonal can
+  be shallow, but it always runs from corner to corner.
 - **Do stairs line up between floors?** They don't have to, and a stair may pass several floors, just
   as a corridor may pass several cells.
 - **No way back to where?** To one starting zone, which is the table's first unless the user names
@@ -22,3 +23,22 @@ The spec is a short brief. These are the readings that the program follows.
 4. An exit is a portal only for a named contradiction or collision, and that reason is true.
 5. No corridor runs through a zone, where it would seem to stop.
 6. A zone is marked "no way back" exactly when no chain of exits leads from it to the start.
+
+## Other rules
+- Names are compared exactly, after trimming, so "Harbor" and "harbor" are two zones. An empty name,
+  or one with a control character, is refused.
+- A row that repeats an earlier one is the same exit, and is known by the earlier line.
+- A passage is two-way only if an exit comes straight back in the opposite direction. North from A to
+  B and east from B to A are two one-way passages, and one of them is a portal.
+- An exit that leads back to its own zone is a contradiction.
+- A zone has room for one corridor on each side and corner, and for any number of stairs.
+- No portal could be made a corridor while the rest of the map's corridors and stairs stay. The
+  program looks for the fewest portals, but may not find them. Other things being equal, a one-way
+  passage gives way to a two-way one, and a later row to an earlier one.
+- Corridors may cross, and a crossing is drawn as a bridge. It's never a reason for a portal.
+- A diagonal that would touch a zone bends around it, and never turns back.
+- The table's first zone is on the ground floor, as is the first zone of any part that no exit joins
+  to it. Parts of a floor that no corridor joins are set side by side, and their places mean nothing.
+- Portals and stairs count as ways in and ways back.
+- The same table and options always give the same picture.
+- `--out` is replaced whole or not at all, and is refused if it names the table.
