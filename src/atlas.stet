@@ -17,6 +17,7 @@ pub type Atlas {
 }
   claim rules.are_apart(@cells)
   claim rules.are_sound(@passages, @reasons, @cells)
+  claim rules.have_own_sides(@passages, @reasons)
   claim every exit: Exit {
     @passages.count(passage => passage.carries(exit)) == if @world.exits.has(exit) { 1 } else { 0 }
   }
@@ -34,6 +35,7 @@ pub fn build(take world: World, start: Zone) -> Atlas {
   cells = layout.place(world.names.size, drawn, undrawn)
   if not rules.check_apart(cells) { panic("two zones share a cell") }
   if not rules.check_passages(ways, reasons, cells) { panic("a passage breaks the map's rules") }
+  if not rules.check_sides(ways, reasons) { panic("two corridors use one side of a zone") }
 
   Atlas { passages: ways, reasons, cells, reach: reach.around(world, start), start, world }
 }

@@ -3,7 +3,7 @@
 import ./compass { Axis, Cell, Direction }
 import ./passages { Passage }
 import ./portals { Reason }
-import ./world { Exit }
+import ./world { Exit, Zone }
 
 // What each direction means. This doesn't read the table in compass, so it checks that too.
 pub spec fn lies(direction: Direction, here: Cell, there: Cell) -> Bool {
@@ -58,6 +58,59 @@ pub fn check_apart(cells: [Cell]) -> Bool {
   for cell in cells {
     if taken.has(cell) { return false }
     taken.add(cell)
+  }
+
+  true
+}
+
+// Whether a corridor for this exit would meet the zone at this side or corner.
+pub spec fn uses_side(exit: Exit, zone: Zone, side: Direction) -> Bool {
+  not exit.direction.is_stair()
+    and ((zone == exit.from and side == exit.direction)
+      or (zone == exit.to and side == exit.direction.opposite()))
+}
+
+// No two corridors use the same side or corner of a zone.
+pub spec fn have_own_sides(passages: [Passage], reasons: [Reason?]) -> Bool {
+  reasons.size == passages.size and every later in 0..passages.size {
+    every earlier in 0..later {
+      if reasons[earlier] is none and reasons[later] is none {
+        not share_a_side(passages[earlier].exit, passages[later].exit)
+      }
+    }
+  }
+}
+
+pub spec fn share_a_side(one: Exit, other: Exit) -> Bool {
+  any zone: Zone {
+    any side: Direction { uses_side(one, zone, side) and uses_side(other, zone, side) }
+  }
+}
+
+pub fn check_sides(passages: [Passage], reasons: [Reason?]) -> Bool {
+  claim if result { have_own_sides(passages, reasons) }
+
+  if reasons.size != passages.size { return false }
+  var taken = Set<(Zone, Direction)>()
+  for index, passage in passages {
+    invariant have_own_sides(passages[..index], reasons[..index])
+    invariant every earlier in 0..index {
+      every zone: Zone {
+        every side: Direction {
+          if reasons[earlier] is none and uses_side(passages[earlier].exit, zone, side) {
+            taken.has((zone, side))
+          }
+        }
+      }
+    }
+
+    exit = passage.exit
+    if reasons[index] is not none or exit.direction.is_stair() { continue }
+    leaving = (exit.from, exit.direction)
+    arriving = (exit.to, exit.direction.opposite())
+    if taken.has(leaving) or taken.has(arriving) { return false }
+    taken.add(leaving)
+    taken.add(arriving)
   }
 
   true

@@ -8,6 +8,23 @@ test "the checks refuse a shared cell and a corridor that points elsewhere" {
   expect not check_passages(north, [none], [at(0, 5), each(at(1, 2), at(0, 6))])
 }
 
+fn one_way(exits: [Exit]) -> List<Passage> {
+  exits.map(exit => Passage { exit, is_two_way: false })
+}
+
+test "two corridors can't leave or arrive by one side of a zone" {
+  road = go(0, :north, 1)
+  rival = each(go(0, :north, 2), go(2, :north, 1), go(2, :south, 0), go(1, :south, 2))
+  expect not check_sides(one_way([road, rival]), [none, none])
+  expect check_sides(one_way([road, rival]), [none, Reason.collision(rival, road)])
+}
+
+test "corridors on other sides, and any number of stairs, have room" {
+  expect check_sides(one_way([go(0, :north, 1), go(1, :north, 2)]), [none, none])
+  expect check_sides(one_way([go(0, :north, 1), go(0, :northeast, 2)]), [none, none])
+  expect check_sides(one_way([go(0, :up, 1), go(0, :up, 2)]), [none, none])
+}
+
 test "a ring is impossible only if it closes and never turns back" {
   expect is_impossible_ring(:row, [go(0, :north, 1), go(1, :east, 0)])
   expect not is_impossible_ring(:floor, [go(0, :north, 1), go(1, :east, 0)])
