@@ -18,6 +18,7 @@ pub type Atlas {
   claim rules.are_apart(@cells)
   claim rules.are_sound(@passages, @reasons, @cells)
   claim rules.have_own_sides(@passages, @reasons)
+  claim @start < @world.names.size and @reach.is_true_of(@world, @start)
   claim every exit: Exit {
     @passages.count(passage => passage.carries(exit)) == if @world.exits.has(exit) { 1 } else { 0 }
   }

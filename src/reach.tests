@@ -1,6 +1,6 @@
 import ./samples { Row, world_from, world_of }
 
-fn leads(world: World, from: Zone, to: Zone) -> Bool {
+fn slowly_leads(world: World, from: Zone, to: Zone) -> Bool {
   var seen = Set.of([from])
   for _ in world.names {
     for exit, _ in world.exits {
@@ -23,7 +23,7 @@ test "reach matches a slow search" (rows: List<Row>, choice: u8) {
   start = Int(choice) % world.names.size
   found = around(world, start)
   for zone in 0..world.names.size {
-    expect found.has_way_in[zone] == leads(world, start, zone)
-    expect found.has_way_back[zone] == leads(world, zone, start)
+    expect found.has_way_in[zone] == slowly_leads(world, start, zone)
+    expect found.has_way_back[zone] == slowly_leads(world, zone, start)
   }
 }

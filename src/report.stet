@@ -3,7 +3,8 @@ import ./atlas { Atlas }
 import ./compass
 import ./marks
 import ./portals { Reason }
-import ./world { Exit }
+import ./reach
+import ./world { Exit, World, Zone }
 
 pub data Section { title: Text, entries: List<Text> }
 
@@ -25,8 +26,8 @@ pub fn sections(atlas: Atlas) -> List<Section> {
   all: List<Section> = [
     Section { title: "Portals", entries: pair_entries(atlas, :portal) },
     Section { title: "One-way passages", entries: one_way.map(way => exit_words(atlas, way.exit)) },
-    Section { title: "No way back to {start}", entries: lacking(atlas, atlas.reach.has_way_back) },
-    Section { title: "No way in from {start}", entries: lacking(atlas, atlas.reach.has_way_in) },
+    Section { title: "No way back to {start}", entries: names_with_no_way_back(atlas) },
+    Section { title: "No way in from {start}", entries: names_with_no_way_in(atlas) },
     Section { title: "Stairs", entries: pair_entries(atlas, :stair) },
   ]
 
@@ -101,6 +102,28 @@ fn walk_words(atlas: Atlas, steps: [Exit]) -> Text {
   }
 
   legs.join(", ")
+}
+
+fn names_with_no_way_back(atlas: Atlas) -> List<Text> {
+  claim lists(result, atlas.world, zone => not reach.leads(atlas.world, zone, atlas.start))
+
+  lacking(atlas, atlas.reach.has_way_back)
+}
+
+fn names_with_no_way_in(atlas: Atlas) -> List<Text> {
+  claim lists(result, atlas.world, zone => not reach.leads(atlas.world, atlas.start, zone))
+
+  lacking(atlas, atlas.reach.has_way_in)
+}
+
+// Whether these are the names of the zones that belong, and of no others.
+spec fn lists(names: [Text], world: World, belongs: fn(Zone) -> Bool) -> Bool {
+  (every zone, name in world.names {
+    if belongs(zone) { names.has(name) }
+  })
+    and every name in names {
+      any zone in 0..world.names.size { belongs(zone) and world.names[zone] == name }
+    }
 }
 
 fn lacking(atlas: Atlas, has_way: [Bool]) -> List<Text> {

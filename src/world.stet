@@ -24,8 +24,14 @@ pub type World {
   pub readonly names: List<Text>,      // in order of first mention
   pub readonly exits: Map<Exit, Int>,  // each with the first line that gives it
 }
+  claim every exit, _ in @exits { exit.from < @names.size and exit.to < @names.size }
 
-pub fn World.find(self, name: Str) -> Zone? { @names.find_where(known => known == name) }
+pub fn World.find(self, name: Str) -> Zone? {
+  claim if result is some(zone) { zone < @names.size and @names[zone] == name }
+  claim (result is none) == @names.all(known => known != name)
+
+  @names.find_where(known => known == name)
+}
 
 pub fn World.line_of(self, exit: Exit) -> Int {
   @exits.get(exit) else panic("the exit is from the table")
@@ -49,6 +55,9 @@ fn read_rows(text: Str) -> World {
 
   var zones = Map<Text, Zone>(), exits = Map<Exit, Int>()
   while rows.next() {
+    invariant every _, zone in zones { zone < zones.size }
+    invariant every exit, _ in exits { exit.from < zones.size and exit.to < zones.size }
+
     (from_name, word, to_name) = (cell(rows, "from"), cell(rows, "direction"), cell(rows, "to"))
     is_exit = not word.is_empty() or not to_name.is_empty()
     if from_name.is_empty() and not is_exit { continue }
@@ -71,6 +80,11 @@ fn cell(rows: csv.Reader, column: Str) -> Text {
 }
 
 fn zone_named(edit zones: Map<Text, Zone>, name: Str, line: Int) -> Zone {
+  claim zones.size >= (old zones).size
+  claim if (every _, zone in old zones { zone < (old zones).size }) and succeeds {
+    result < zones.size and every _, zone in zones { zone < zones.size }
+  }
+
   if name.is_empty() { fail bad_line(line, "a zone's name is missing") }
   if name.chars.any(c => unicode.category(c).label == "Cc") {
     fail bad_line(line, "a zone's name has a line break or another control character")
