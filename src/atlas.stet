@@ -23,6 +23,11 @@ pub type Atlas {
     @passages.count(passage => passage.carries(exit)) == if @world.exits.has(exit) { 1 } else { 0 }
   }
 
+// A passage that isn't a corridor is a stair or a portal.
+pub fn Atlas.is_corridor(self, passage: Size) -> Bool {
+  @reasons[passage] is none and not @passages[passage].exit.direction.is_stair()
+}
+
 pub fn build(take world: World, start: Zone) -> Atlas {
   require start < world.names.size
 

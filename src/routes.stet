@@ -1,7 +1,85 @@
 // The line that a corridor follows on the sheet.
+import ./atlas { Atlas }
 import ./compass { Cell, Direction }
+import ./obstacles { Obstacles }
 import ./sheet { Panel, Point, Rect, Sheet }
 import ./world { Exit }
+
+// The line for one of an atlas's passages, from where its exit starts to where that leads.
+pub data Route { passage: Size, points: List<Point> }
+
+// Returns a route for each corridor. The router only proposes them, and each is checked here.
+pub fn plan(atlas: Atlas, page: Sheet) -> List<Route> {
+  claim every index in 0..atlas.passages.size {
+    result.count(route => route.passage == index) == if atlas.is_corridor(index) { 1 } else { 0 }
+  }
+
+  claim every route in result {
+    route.passage < atlas.passages.size
+      and runs_truly(route.points, atlas.passages[route.passage].exit, page.boxes)
+      and avoids_zones(route.points, atlas.passages[route.passage].exit, page.boxes)
+  }
+
+  zones = Obstacles(page.boxes)
+  var found = List<Route>(), router = Router {}
+  for index, passage in atlas.passages {
+    if not atlas.is_corridor(index) { continue }
+    points = router.route(page, atlas.cells, passage.exit)
+    if not runs_truly(points, passage.exit, page.boxes) { panic("a corridor runs the wrong way") }
+    if not check_clear(points, passage.exit, zones) { panic("a corridor runs through a zone") }
+    found.push(Route { passage: index, points })
+  }
+
+  found
+}
+
+// Whether the line goes from the side that the exit names to the opposite side of the zone that it
+// leads to, and only ever in its direction. Such a line can't come back into either zone.
+fn runs_truly(points: [Point], exit: Exit, boxes: [Rect]) -> Bool {
+  [first, .., last] = points else return false
+  way = exit.direction
+  for at in 1..points.size {
+    (across, down) = signs(points[at - 1], points[at])
+    if (across != 0 and across != way.columns) or (down != 0 and down != way.rows) { return false }
+  }
+
+  signs(first, last) == (way.columns, way.rows)
+    and is_on_side(first, boxes[exit.from], way)
+    and is_on_side(last, boxes[exit.to], way.opposite())
+}
+
+fn signs(from: Point, to: Point) -> (Int, Int) { ((to.x - from.x).sign(), (to.y - from.y).sign()) }
+
+// This doesn't call `door`, so it checks that too.
+fn is_on_side(point: Point, box: Rect, side: Direction) -> Bool {
+  is_at_end(point.x, box.left, box.right(), side.columns)
+    and is_at_end(point.y, box.top, box.bottom(), side.rows)
+}
+
+fn is_at_end(place: Int, low: Int, high: Int, end: Int) -> Bool {
+  if end < 0 { place == low } else if end > 0 { place == high } else { low < place < high }
+}
+
+// No part of the line touches a zone that isn't at one of its ends.
+spec fn avoids_zones(points: [Point], exit: Exit, boxes: [Rect]) -> Bool {
+  every at in 1..points.size {
+    every zone, box in boxes {
+      if zone != exit.from and zone != exit.to {
+        not obstacles.touches(points[at - 1], points[at], box)
+      }
+    }
+  }
+}
+
+fn check_clear(points: [Point], exit: Exit, zones: Obstacles) -> Bool {
+  claim if result { avoids_zones(points, exit, zones.boxes) }
+
+  for at in 1..points.size {
+    if not zones.let_through(points[at - 1], points[at], (exit.from, exit.to)) { return false }
+  }
+
+  true
+}
 
 // How many pixels a diagonal keeps from the zones that it passes.
 const clearance = 6
@@ -14,14 +92,12 @@ data Waypoint { point: Point, row: Int }
 const tracks = [0, -10, 10]
 
 // Remembers where earlier corridors have run.
-pub type Router { taken: Set<Point> = Set() }
-
-pub fn Router.new() -> Router { Router {} }
+type Router { taken: Set<Point> = Set() }
 
 // A corridor leaves by the side or corner that its direction names, and enters by the opposite one.
 // It's straight, unless it's a diagonal with a zone in its way. Then it bends in the gutters, and
 // never turns back.
-pub fn Router.route(edit self, page: Sheet, cells: [Cell], exit: Exit) -> List<Point> {
+fn Router.route(edit self, page: Sheet, cells: [Cell], exit: Exit) -> List<Point> {
   (from, to) = (cells[exit.from], cells[exit.to])
   first = Waypoint { point: door(page.boxes[exit.from], exit.direction), row: from.row }
   last = Waypoint { point: door(page.boxes[exit.to], exit.direction.opposite()), row: to.row }

@@ -113,11 +113,10 @@ fn line_list(atlas: Atlas, exits: [Exit]) -> Text {
 }
 
 fn draw_corridors(atlas: Atlas, page: Sheet) -> Html {
-  var shades = List<Html>(), corridors = List<Html>(), router = routes.Router()
-  for index, passage in atlas.passages {
-    if atlas.reasons[index] is not none or passage.exit.direction.is_stair() { continue }
-    points =
-      router.route(page, atlas.cells, passage.exit).map(point => "{point.x},{point.y}").join(" ")
+  var shades = List<Html>(), corridors = List<Html>()
+  for route in routes.plan(atlas, page) {
+    passage = atlas.passages[route.passage]
+    points = route.points.map(point => "{point.x},{point.y}").join(" ")
     is_stranded = not atlas.reach.has_way_back[passage.exit.from]
     if is_stranded { shades.push("<polyline class='shade' points='{points}'/>") }
     corridors.push(draw_corridor(atlas, passage, points, is_stranded))
