@@ -18,6 +18,7 @@ pub type Atlas {
   claim rules.are_apart(@cells)
   claim rules.are_sound(@passages, @reasons, @cells)
   claim rules.have_own_sides(@passages, @reasons)
+  claim rules.need_their_portals(@passages, @reasons)
   claim @start < @world.names.size and @reach.is_true_of(@world, @start)
   claim every exit: Exit {
     @passages.count(passage => passage.carries(exit)) == if @world.exits.has(exit) { 1 } else { 0 }
@@ -30,6 +31,7 @@ pub fn Atlas.is_corridor(self, passage: Size) -> Bool {
 
 pub fn build(take world: World, start: Zone) -> Atlas {
   require start < world.names.size
+  claim result.start == start and identical(result.world, old world)
 
   ways = passages.pair_up(world.exits)
   reasons = portals.choose(world.names.size, ways)

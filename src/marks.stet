@@ -12,6 +12,17 @@ pub data Mark { pair: Pair, is_far_end: Bool, leaving: Exit? }
 
 // Labels the portals P1, P2 and so on, and the stairs S1, S2 and so on, in the table's order.
 pub fn pairs(atlas: Atlas) -> List<Pair> {
+  // A passage has one pair of marks unless it's a corridor, and they're a portal's only for a
+  // reason.
+  claim every index in 0..atlas.passages.size {
+    result.count(pair => pair.passage == index) == if atlas.is_corridor(index) { 0 } else { 1 }
+  }
+
+  claim every pair in result {
+    pair.passage < atlas.passages.size
+      and (pair.kind == :portal) == (atlas.reasons[pair.passage] is not none)
+  }
+
   var found = List<Pair>(), portals = 0, stairs = 0
   for index, passage in atlas.passages {
     if atlas.reasons[index] is not none {

@@ -64,7 +64,7 @@ pub fn check_apart(cells: [Cell]) -> Bool {
 }
 
 // Whether a corridor for this exit would meet the zone at this side or corner.
-pub spec fn uses_side(exit: Exit, zone: Zone, side: Direction) -> Bool {
+spec fn uses_side(exit: Exit, zone: Zone, side: Direction) -> Bool {
   not exit.direction.is_stair()
     and ((zone == exit.from and side == exit.direction)
       or (zone == exit.to and side == exit.direction.opposite()))
@@ -81,7 +81,7 @@ pub spec fn have_own_sides(passages: [Passage], reasons: [Reason?]) -> Bool {
   }
 }
 
-pub spec fn share_a_side(one: Exit, other: Exit) -> Bool {
+spec fn share_a_side(one: Exit, other: Exit) -> Bool {
   any zone: Zone {
     any side: Direction { uses_side(one, zone, side) and uses_side(other, zone, side) }
   }
@@ -142,15 +142,17 @@ pub fn is_true_reason(reason: Reason, exit: Exit, drawn: Set<Exit>) -> Bool {
   }
 }
 
+spec fn is_drawn(exit: Exit, passages: [Passage], reasons: [Reason?]) -> Bool {
+  reasons.size == passages.size and any index in 0..passages.size {
+    reasons[index] is none
+      and (exit == passages[index].exit or exit == passages[index].exit.reversed())
+  }
+}
+
 // The passages that aren't portals, as seen from each end.
 pub fn drawn_exits(passages: [Passage], reasons: [Reason?]) -> Set<Exit> {
   require reasons.size == passages.size
-  claim every exit in result {
-    any index in 0..passages.size {
-      reasons[index] is none
-        and (exit == passages[index].exit or exit == passages[index].exit.reversed())
-    }
-  }
+  claim every exit in result { is_drawn(exit, passages, reasons) }
 
   var drawn = Set<Exit>()
   for index, passage in passages {
@@ -162,6 +164,7 @@ pub fn drawn_exits(passages: [Passage], reasons: [Reason?]) -> Set<Exit> {
 
 pub fn check_passages(passages: [Passage], reasons: [Reason?], cells: [Cell]) -> Bool {
   claim if result { are_sound(passages, reasons, cells) }
+  claim if result { need_their_portals(passages, reasons) }
 
   if reasons.size != passages.size { return false }
   drawn = drawn_exits(passages, reasons)
@@ -172,6 +175,13 @@ pub fn check_passages(passages: [Passage], reasons: [Reason?], cells: [Cell]) ->
     }
 
     if not is_sound { return false }
+    prove every moved: List<Cell> {
+      if reasons[index] is not none { not has_room_for(passage.exit, passages, reasons, moved) }
+    } by {
+      if reasons[index] is some(reason) {
+        reason_leaves_no_room(reason, passage.exit, drawn, passages, reasons, moved)
+      }
+    }
   }
 
   true
@@ -183,6 +193,62 @@ pub spec fn are_sound(passages: [Passage], reasons: [Reason?], cells: [Cell]) ->
     match reasons[index] {
       none => points_truly(passages[index].exit, cells)
       some(reason) => is_true_reason(reason, passages[index].exit, drawn_exits(passages, reasons))
+    }
+  }
+}
+
+// However the zones were moved, no portal could join the corridors and stairs. This doesn't read
+// what a reason says, so it would catch a kind of reason that proves nothing.
+pub spec fn need_their_portals(passages: [Passage], reasons: [Reason?]) -> Bool {
+  reasons.size == passages.size and every index in 0..passages.size {
+    every moved: List<Cell> {
+      if reasons[index] is not none {
+        not has_room_for(passages[index].exit, passages, reasons, moved)
+      }
+    }
+  }
+}
+
+// Whether these cells would let a portal be a corridor or a stair, along with all that's drawn.
+spec fn has_room_for(portal: Exit, passages: [Passage], reasons: [Reason?], cells: [Cell]) -> Bool {
+  reasons.size == passages.size
+    and points_truly(portal, cells)
+    and every index in 0..passages.size {
+      if reasons[index] is none {
+        points_truly(passages[index].exit, cells) and not share_a_side(portal, passages[index].exit)
+      }
+    }
+}
+
+// A reason that passes the check leaves no room for its exit, wherever the zones are put.
+proof fn reason_leaves_no_room(
+  reason: Reason,
+  portal: Exit,
+  drawn: Set<Exit>,
+  passages: [Passage],
+  reasons: [Reason?],
+  cells: [Cell],
+) {
+  require reasons.size == passages.size
+  require is_true_reason(reason, portal, drawn)
+  require every exit in drawn { is_drawn(exit, passages, reasons) }
+  claim not has_room_for(portal, passages, reasons, cells)
+
+  match reason {
+    :contradiction(axis, ring) => {
+      no_map_draws(axis, ring, cells)
+      prove if has_room_for(portal, passages, reasons, cells) {
+        every step in drawn { points_truly(step, cells) }
+      }
+    }
+    :collision(wanted, holder) => {
+      prove uses_side(portal, wanted.from, wanted.direction)
+      prove uses_side(holder, wanted.from, wanted.direction)
+      prove every passage in passages {
+        if holder == passage.exit or holder == passage.exit.reversed() {
+          uses_side(passage.exit, wanted.from, wanted.direction)
+        }
+      }
     }
   }
 }
