@@ -2,17 +2,13 @@
 import collections
 import csv
 import os
-import re
 import subprocess
 import xml.etree.ElementTree as ET
 
+from check_findings import check_findings
+from table import OPPOSITE, STEPS, Table
+
 SVG = "{http://www.w3.org/2000/svg}"
-STEPS = {
-    "north": (0, -1), "northeast": (1, -1), "east": (1, 0), "southeast": (1, 1),
-    "south": (0, 1), "southwest": (-1, 1), "west": (-1, 0), "northwest": (-1, -1),
-}
-OPPOSITE = {a: b for a in STEPS for b in STEPS if STEPS[a] == (-STEPS[b][0], -STEPS[b][1])}
-OPPOSITE.update(up="down", down="up")
 CAPTIONS = {
     "north": "N", "northeast": "NE", "east": "E", "southeast": "SE", "south": "S",
     "southwest": "SW", "west": "W", "northwest": "NW", "up": "▲", "down": "▼",
@@ -141,42 +137,31 @@ def check_marks(picture, exits):
     return shown
 
 
-def reached(start, moves):
-    onward = collections.defaultdict(list)
-    for here, there in moves:
-        onward[here].append(there)
-    seen, due = {start}, [start]
-    while due:
-        new = set(onward[due.pop()]) - seen
-        seen |= new
-        due += new
-    return seen
-
-
-def check_findings(picture, rows):
-    way_in = reached(rows[0][0], [(start, end) for start, _, end in rows])
-    way_back = reached(rows[0][0], [(end, start) for start, _, end in rows])
+def check_zones(picture, table):
+    assert set(picture.zones) == set(table.zones)
     for name, group in picture.zones.items():
-        assert ("no-way-in" in classes(group)) == (name not in way_in), name
-        assert ("no-way-back" in classes(group)) == (name not in way_back), name
-
-    [findings] = picture.having("findings")
-    words = " ".join(text.text for text in findings)
-    explained = re.findall(r"\b(P\d+): .*?\)\. (?:Contradiction|Collision): ", words)
-    assert set(explained) == picture.portals()
+        assert ("start" in classes(group)) == (name == table.start), name
+        assert ("no-way-in" in classes(group)) == (name not in table.way_in), name
+        assert ("no-way-back" in classes(group)) == (name not in table.way_back), name
+    for name in table.first_zones():
+        assert picture.floors[name] == 0, name
 
 
-def draw_and_check(rows):
+def run(*options):
+    command = [os.environ["PROGRAM"], "world.csv", *options]
+    return subprocess.run(command, check=True, timeout=120, stdout=subprocess.PIPE).stdout.decode()
+
+
+def draw_and_check(rows, start=None):
     """Runs the built program on these (from, direction, to) rows, and returns its Picture."""
-    rows = list(dict.fromkeys(rows))
     with open("world.csv", "w", newline="", encoding="utf-8") as file:
         csv.writer(file).writerows([("from", "direction", "to"), *rows])
-    subprocess.run([os.environ["PROGRAM"], "world.csv", "-o", "world.svg"], check=True, timeout=120)
+    options = ["--start", start] if start else []
+    run(*options, "-o", "world.svg")
 
-    exits = dict(enumerate(rows, start=2))
-    picture = Picture("world.svg")
-    assert set(picture.zones) == {name for start, _, end in rows for name in (start, end)}
-    shown = check_corridors(picture, exits) + check_marks(picture, exits)
-    assert sorted(shown) == sorted(exits), "an exit is missing, or is shown twice"
-    check_findings(picture, rows)
+    table, picture = Table(rows, start), Picture("world.svg")
+    check_zones(picture, table)
+    shown = check_corridors(picture, table.exits) + check_marks(picture, table.exits)
+    assert sorted(shown) == sorted(table.exits), "an exit is missing, or is shown twice"
+    check_findings(picture, table, run(*options, "--report"))
     return picture

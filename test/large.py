@@ -4,7 +4,8 @@ import random
 import sys
 
 sys.dont_write_bytecode = True
-from check_picture import OPPOSITE, draw_and_check
+from check_picture import draw_and_check
+from table import OPPOSITE
 
 rng = random.Random(1)
 

@@ -7,14 +7,23 @@ import random
 import sys
 
 sys.dont_write_bytecode = True
-from check_picture import OPPOSITE, draw_and_check
+from check_picture import draw_and_check
+from table import OPPOSITE
 
 example = pathlib.Path(__file__).parent.parent / "examples" / "saltmarsh.csv"
 with open(example, newline="", encoding="utf-8") as file:
-    draw_and_check([tuple(row) for row in csv.reader(file)][1:])
+    saltmarsh = [tuple(row) for row in csv.reader(file)][1:]
+for start in [None, "Castaway Isle", "Deep Lake", "Game Master's Office"]:
+    draw_and_check(saltmarsh, start)
+
+# Zones with no exits: alone, as the table's first, as the chosen start, and on a later row.
+draw_and_check([("Cave", "", "")])
+for start in [None, "Gate", "Pit", "Isle"]:
+    draw_and_check([("Cave", "", ""), ("Gate", "down", "Pit"), ("Isle", "", ""), ("Pit", "", "")], start)
 
 names = ['</svg> & "Co"', "港の北の門と長い長い桟橋", "W" * 90, "Inn, upstairs", "]]> <!--"]
-draw_and_check([(name, "north", "Hub") for name in names] + [("Hub", "up", "Hub")])
+for start in names:
+    draw_and_check([(name, "north", "Hub") for name in names] + [("Hub", "up", "Hub")], start)
 
 # A diagonal across a full grid, of every small shape and in both slants.
 for width, height in itertools.product(range(2, 7), repeat=2):
@@ -35,3 +44,9 @@ for seed in range(150):
                 rows.append((f"Z{zone}", OPPOSITE[way], other))
     print("seed", seed)
     draw_and_check(rows)
+
+    # The same world from another start, with zones that have no exits, and with blank and repeated
+    # rows, which move the lines.
+    for extra in [("Lone", "", ""), ("Far", "", ""), ("", "", ""), *rng.choices(rows, k=3)]:
+        rows.insert(rng.randrange(len(rows) + 1), extra)
+    draw_and_check(rows, rng.choice([name for row in rows for name in row[::2] if name]))
