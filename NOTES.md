@@ -31,6 +31,7 @@ The spec is a short brief. These are the readings that the program follows.
 - A passage is two-way only if an exit comes straight back in the opposite direction. North from A to
   B and east from B to A are two one-way passages, and one of them is a portal.
 - An exit that leads back to its own zone is a contradiction.
+- A contradiction's loop may take a one-way exit backward, and its reason says so at that step.
 - A zone has room for one corridor on each side and corner, and for any number of stairs.
 - No portal could be made a corridor while the rest of the map's corridors and stairs stay. The
   program looks for the fewest portals, but may not find them. Other things being equal, a one-way

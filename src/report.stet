@@ -92,13 +92,16 @@ fn reason_words(atlas: Atlas, reason: Reason) -> Text {
   }
 }
 
-// Steps in one direction are told together, since a ring can be hundreds long.
+// Steps in one direction are told together, since a ring can be hundreds long. A ring may take a
+// one-way passage backward, and then it says so, since staff won't find that step in the table.
 fn walk_words(atlas: Atlas, steps: [Exit]) -> Text {
   var legs = List<Text>()
-  for run in steps.chunks_by(step => step.direction) {
+  for run in steps.chunks_by(step => (step.direction, atlas.world.exits.has(step))) {
     last = run[run.size - 1]
     times = if run.size > 1 { " {run.size} times" } else { "" }
-    legs.push("{last.direction.name}{times} to {atlas.world.names[last.to]}")
+    against = if run.size > 1 { " (against one-way exits)" } else { " (against a one-way exit)" }
+    caveat = if atlas.world.exits.has(last) { "" } else { against }
+    legs.push("{last.direction.name}{times} to {atlas.world.names[last.to]}{caveat}")
   }
 
   legs.join(", ")

@@ -14,6 +14,13 @@ test "a contradiction is told as a walk" {
     == "P1: A down to A (line 2). Contradiction: from A, down to A is a loop that goes down but never up."
 }
 
+test "a step that the table lacks is told as going against a one-way exit" {
+  expect explained("A u B; A e B")
+    == "P1: A east to B (line 3). Contradiction: from A, east to B, down to A (against a one-way exit) is a loop that goes down but never up."
+  expect explained("A=n=B; C s B; D s C; D e A")
+    == "P1: D east to A (line 6). Contradiction: from D, east to A, north to B, north 2 times to D (against one-way exits) is a loop that goes east but never west."
+}
+
 test "a collision names the exit that has the side" {
   expect explained("A n B; A n C")
     == "P1: A north to C (line 3). Collision: the north side of A is taken by A north to B (line 2)."

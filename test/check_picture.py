@@ -81,6 +81,14 @@ class Picture:
         marks = [mark for mark in self.having("portal") if mark.tag == SVG + "a"]
         return {mark.find(SVG + "text").text.split()[0] for mark in marks}
 
+    def marked_lines(self):
+        """The lines of the table that each pair of marks stands for, by its label."""
+        lines = collections.defaultdict(list)
+        for group in self.zones.values():
+            for mark in group.findall(SVG + "a"):
+                lines[mark.find(SVG + "text").text.split()[0]] += map(int, mark.get("data-lines").split())
+        return {label: sorted(found) for label, found in lines.items()}
+
     def near(self, box):
         return {other for bucket in buckets(box) for other in self.nearby.get(bucket, ())}
 
@@ -124,6 +132,7 @@ def check_marks(picture, exits):
     for label, ends in pairs.items():
         assert len(ends) == 2 and any(caption != "in" for _, _, caption in ends), label
         for (here, mark, caption), (there, partner, _) in (ends, ends[::-1]):
+            assert classes(mark)[1] == {"P": "portal", "S": "stair"}[label[0]], label
             assert mark.get("href") == "#" + partner.get("id"), label
             if caption == "in":
                 assert mark.get("data-lines") == "", label
