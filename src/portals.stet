@@ -99,7 +99,8 @@ fn Geometry.new(zone_count: Size) -> Geometry {
 fn Geometry.admit(edit self, exit: Exit) -> Reason? {
   ends = [exit, exit.reversed()]
   for wanted in ends {
-    if @sides.get((wanted.from, wanted.direction)) is some(holder) {
+    // An exit to its own zone is a contradiction, which freeing a side wouldn't mend.
+    if exit.from != exit.to and @sides.get((wanted.from, wanted.direction)) is some(holder) {
       return :collision(wanted, holder)
     }
   }

@@ -21,6 +21,11 @@ test "a step that the table lacks is told as going against a one-way exit" {
     == "P1: D east to A (line 6). Contradiction: from D, east to A, north to B, north 2 times to D (against one-way exits) is a loop that goes east but never west."
 }
 
+test "an exit to its own zone is a contradiction, even if its side is taken" {
+  expect explained(each("A n B; A n A", "A s B; A n A"))
+    == "P1: A north to A (line 3). Contradiction: from A, north to A is a loop that goes north but never south."
+}
+
 test "a collision names the exit that has the side" {
   expect explained("A n B; A n C")
     == "P1: A north to C (line 3). Collision: the north side of A is taken by A north to B (line 2)."

@@ -90,6 +90,7 @@ def check_collision(table, drawn, portal, words):
     side, zone, holder_words, line = re.fullmatch(pattern, words).groups()
     holder = table.exits[int(line)]
     assert holder_words == exit_words(table, holder), words
+    assert portal[0] != portal[2], f"an exit to its own zone is a contradiction: {words}"
     assert side in STEPS and holder not in (portal, reverse(portal)), words
     assert holder[2] in drawn[holder[:2]], words
     for exit in (portal, holder):
