@@ -37,6 +37,9 @@ The spec is a short brief. These are the readings that the program follows.
   program looks for the fewest portals, but may not find them. Other things being equal, a one-way
   passage gives way to a two-way one, and a later row to an earlier one.
 - Corridors may cross, and a crossing is drawn as a bridge. It's never a reason for a portal.
+- A one-way corridor has an arrowhead where it arrives, which no other corridor covers.
+- The shade for "no way back" is under those zones and the corridors between them. A corridor that
+  leads into such an area isn't shaded.
 - A diagonal that would touch a zone bends around it, and never turns back.
 - The table's first zone is on the ground floor, as is the first zone of any part that no exit joins
   to it. Parts of a floor that no corridor joins are set side by side, and their places mean nothing.

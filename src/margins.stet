@@ -19,7 +19,7 @@ pub fn legend(width: Int) -> Block {
   keys: List<(Html, Text)> = [
     (box_symbol("start"), "Start"),
     (line_symbol("two-way"), "Corridor"),
-    (line_symbol("one-way"), "One way"),
+    ("{line_symbol("one-way")}<polyline class='arrowhead' points='0,8 32,8'/>", "One way"),
     (mark_symbol("stair", 1, "S ▲"), "Stair"),
     (mark_symbol("portal", 8, "P N"), "Portal and its direction"),
     (mark_symbol("portal arrival", 8, "P in"), "Arrival only"),

@@ -23,6 +23,7 @@ polyline.shade { fill: none; stroke: #f4cdc5; stroke-width: 26 }
 .casing { stroke: #fbf8ef; stroke-width: 10 }
 .stranded .casing { stroke: #f4cdc5 }
 .way { stroke: #6d6657; stroke-width: 3 }
-.one-way .way { stroke: #c26a00; marker-end: url(#arrow) }
+.one-way .way { stroke: #c26a00 }
+.arrowhead { stroke-width: 3; marker-end: url(#arrow) }
 #arrow { fill: #c26a00 }
 </style>

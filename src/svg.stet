@@ -7,7 +7,7 @@ import ./marks { Mark }
 import ./passages { Passage }
 import ./report
 import ./routes
-import ./sheet { Panel, Rect, Sheet }
+import ./sheet { Panel, Point, Rect, Sheet }
 import ./world { Exit, Zone }
 
 const style: Html = embed "style.html"
@@ -112,18 +112,25 @@ fn line_list(atlas: Atlas, exits: [Exit]) -> Text {
   exits.map(exit => "{atlas.world.line_of(exit)}").join(" ")
 }
 
+// The arrowheads come last, since a corridor that passes a zone would cover those that point at it.
 fn draw_corridors(atlas: Atlas, page: Sheet) -> Html {
-  var shades = List<Html>(), corridors = List<Html>()
+  var shades = List<Html>(), corridors = List<Html>(), arrowheads = List<Html>()
   for route in routes.plan(atlas, page) {
     passage = atlas.passages[route.passage]
-    points = route.points.map(point => "{point.x},{point.y}").join(" ")
+    points = point_list(route.points)
     is_stranded = not atlas.reach.has_way_back[passage.exit.from]
     if is_stranded { shades.push("<polyline class='shade' points='{points}'/>") }
     corridors.push(draw_corridor(atlas, passage, points, is_stranded))
+    if not passage.is_two_way {
+      last_leg = point_list(route.points.last_items(2))
+      arrowheads.push("<polyline class='arrowhead' points='{last_leg}'/>")
+    }
   }
 
-  "{shades}{corridors}"
+  "{shades}{corridors}{arrowheads}"
 }
+
+fn point_list(points: [Point]) -> Text { points.map(point => "{point.x},{point.y}").join(" ") }
 
 // The casing is the ground's color, so where two corridors cross, one seems to bridge the other.
 fn draw_corridor(atlas: Atlas, passage: Passage, points: Str, is_stranded: Bool) -> Html {

@@ -24,9 +24,25 @@ def classes(element):
     return element.get("class", "").split()
 
 
-def box_of(group):
-    x, y, w, h = (int(group.find(SVG + "rect").get(key)) for key in ("x", "y", "width", "height"))
+def edges_of(rect):
+    x, y, w, h = (int(rect.get(key)) for key in ("x", "y", "width", "height"))
     return x, y, x + w, y + h
+
+
+def box_of(group):
+    return edges_of(group.find(SVG + "rect"))
+
+
+def grown(box, by):
+    return box[0] - by, box[1] - by, box[2] + by, box[3] + by
+
+
+def points_of(polyline):
+    return [tuple(map(int, point.split(","))) for point in polyline.get("points").split()]
+
+
+def route_of(corridor):
+    return points_of(corridor.find(SVG + "polyline[@class='way']"))
 
 
 def contains(outer, inner):
@@ -60,6 +76,7 @@ def touches(a, b, bounds, box):
 class Picture:
     def __init__(self, path):
         self.elements = list(ET.parse(path).iter())
+        [self.map] = [group for group in self.elements if any(part.get("data-floor") for part in group)]
         panels = [(int(g.get("data-floor")), box_of(g)) for g in self.elements if g.get("data-floor")]
         self.zones, self.boxes, self.floors = {}, {}, {}
         self.nearby = collections.defaultdict(list)
@@ -76,6 +93,11 @@ class Picture:
 
     def having(self, class_name):
         return [element for element in self.elements if class_name in classes(element)]
+
+    def corridors(self, table):
+        """Each corridor's first exit, and its line."""
+        for group in self.having("corridor"):
+            yield table.exits[int(group.get("data-lines").split()[0])], route_of(group)
 
     def portals(self):
         marks = [mark for mark in self.having("portal") if mark.tag == SVG + "a"]
@@ -95,16 +117,16 @@ class Picture:
 
 def check_corridors(picture, exits):
     """Returns the lines of the table that the corridors stand for."""
-    shown = []
+    shown, listed = [], set(exits.values())
     for group in picture.having("corridor"):
         lines = [int(line) for line in group.get("data-lines").split()]
         start, way, end = exits[lines[0]]
         back = [] if "one-way" in classes(group) else [(end, OPPOSITE[way], start)]
         assert [exits[line] for line in lines[1:]] == back, lines
+        assert bool(back) == ((end, OPPOSITE[way], start) in listed), lines
         assert picture.floors[start] == picture.floors[end], lines
 
-        route = group.find(SVG + "polyline[@class='way']").get("points")
-        points = [tuple(map(int, point.split(","))) for point in route.split()]
+        points = route_of(group)
         assert points[0] == door(picture.boxes[start], STEPS[way]), lines
         assert points[-1] == door(picture.boxes[end], STEPS[OPPOSITE[way]]), lines
         for a, b in zip(points, points[1:]):
@@ -156,6 +178,32 @@ def check_zones(picture, table):
         assert picture.floors[name] == 0, name
 
 
+def check_arrowheads(picture, table):
+    """Each one-way corridor has an arrowhead where it arrives, and there are no others."""
+    one_way = set(table.one_way_exits())
+    heads = [points_of(part) for part in picture.map if "arrowhead" in classes(part)]
+    assert sorted(heads) == sorted(route[-2:] for exit, route in picture.corridors(table) if exit in one_way)
+
+
+def check_shade(picture, table):
+    """There's shade under each zone with no way back and each corridor between two, and nowhere else."""
+    shades = picture.having("shade")
+    stranded = set(table.zones) - table.way_back
+    patches = [edges_of(shade) for shade in shades if shade.tag == SVG + "rect"]
+    assert sorted(patches) == sorted(grown(picture.boxes[name], 12) for name in stranded)
+    strips = [points_of(shade) for shade in shades if shade.tag != SVG + "rect"]
+    assert sorted(strips) == sorted(
+        route for (start, _, end), route in picture.corridors(table) if {start, end} <= stranded
+    )
+
+
+def check_layers(picture):
+    """What's drawn later covers what's drawn earlier."""
+    layers = ["panel", "shade", "corridor", "arrowhead", "zone"]
+    order = [layers.index((classes(part) or ["panel"])[0]) for part in picture.map]
+    assert order == sorted(order)
+
+
 def run(*options):
     command = [os.environ["PROGRAM"], "world.csv", *options]
     return subprocess.run(command, check=True, timeout=120, stdout=subprocess.PIPE).stdout.decode()
@@ -172,5 +220,8 @@ def draw_and_check(rows, start=None):
     check_zones(picture, table)
     shown = check_corridors(picture, table.exits) + check_marks(picture, table.exits)
     assert sorted(shown) == sorted(table.exits), "an exit is missing, or is shown twice"
+    check_arrowheads(picture, table)
+    check_shade(picture, table)
+    check_layers(picture)
     check_findings(picture, table, run(*options, "--report"))
     return picture
