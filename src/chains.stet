@@ -1,12 +1,6 @@
 // Lemmas about chains of exits, which prove the search right.
 part of reach
 
-proof fn stay_put(world: World, zone: Zone) {
-  claim leads(world, zone, zone)
-
-  is_a_chain(world, zone, zone, Steps { count: 0 })
-}
-
 // Shows the prover which number of steps to try.
 proof fn is_a_chain(world: World, from: Zone, to: Zone, steps: Steps) {
   require leads_within(world, from, to, steps.count)

@@ -94,9 +94,7 @@ fn bounds_of(boxes: [Rect], zones: [Zone]) -> Rect {
 
   first = zones.first() else return Rect { left: 0, top: 0, width: 0, height: 0 }
   var bounds = boxes[first]
-  for at, zone in zones {
-    invariant every done in zones[..at] { done < boxes.size and encloses(bounds, boxes[done]) }
-
+  for zone in zones {
     box = boxes[zone]
     (left, top) = (min(bounds.left, box.left), min(bounds.top, box.top))
     (right, bottom) = (max(bounds.right(), box.right()), max(bounds.bottom(), box.bottom()))

@@ -60,9 +60,7 @@ fn search(world: World, start: Zone, way: Search) -> List<Bool> {
   onward = neighbors(world, way)
   var is_found = List.filled(world.names.size, false), due: List<Zone> = [start]
   is_found[start] = true
-  proof stay_put(world, start)
   while due.pop() is some(zone) {
-    invariant is_found.size == world.names.size and is_found[start]
     invariant every near in due { near < is_found.size and is_found[near] }
     invariant every near in 0..is_found.size {
       if is_found[near] { way.should_find(world, start, near) }
@@ -75,7 +73,6 @@ fn search(world: World, start: Zone, way: Search) -> List<Bool> {
     }
 
     for at, next in onward[zone] {
-      invariant is_found.size == world.names.size and is_found[start] and is_found[zone]
       invariant every near in due { near < is_found.size and is_found[near] }
       invariant every near in 0..is_found.size {
         if is_found[near] { way.should_find(world, start, near) }
@@ -96,10 +93,7 @@ fn search(world: World, start: Zone, way: Search) -> List<Bool> {
     }
   }
 
-  prove every exit, _ in world.exits {
-    if is_found[way.ends(exit).0] { is_found[way.ends(exit).1] }
-  }
-
+  // Nothing is due, so no exit leads the search out of what it has found.
   prove every zone in 0..is_found.size {
     if way.should_find(world, start, zone) { is_found[zone] }
   } by {

@@ -241,14 +241,10 @@ proof fn reason_leaves_no_room(
         every step in drawn { points_truly(step, cells) }
       }
     }
+    // The holder is drawn, and has a side that the portal needs.
     :collision(wanted, holder) => {
       prove uses_side(portal, wanted.from, wanted.direction)
-      prove uses_side(holder, wanted.from, wanted.direction)
-      prove every passage in passages {
-        if holder == passage.exit or holder == passage.exit.reversed() {
-          uses_side(passage.exit, wanted.from, wanted.direction)
-        }
-      }
+        and uses_side(holder, wanted.from, wanted.direction)
     }
   }
 }

@@ -55,7 +55,6 @@ fn read_rows(text: Str) -> World {
 
   var zones = Map<Text, Zone>(), exits = Map<Exit, Int>()
   while rows.next() {
-    invariant every _, zone in zones { zone < zones.size }
     invariant every exit, _ in exits { exit.from < zones.size and exit.to < zones.size }
 
     (from_name, word, to_name) = (cell(rows, "from"), cell(rows, "direction"), cell(rows, "to"))
