@@ -1,5 +1,5 @@
 // These tests run the real main on a simulated machine.
-import server/scenarios { CommandResult, read_file, run_command, write_file }
+import server/scenarios { CommandResult, check_all_or_nothing, read_file, run_command, write_file }
 
 const town = "from,direction,to\nGate,north,Harbor\nHarbor,south,Gate\nGate,down,Mines\n"
 
@@ -61,5 +61,12 @@ test "the atlas is printed or saved, but never over the table" with scenarios {
     expect run_command("town.csv -o ./town.csv") == refused(2, "--out would replace the table")
     expect read_file("town.csv") == town
     expect run_command("town.csv -o missing/town.svg").exit_code == 3
+  })
+}
+
+test "an old atlas is replaced whole or not at all" with scenarios {
+  with_tool(() => {
+    write_file("town.svg", "the old atlas")
+    check_all_or_nothing("town.csv -o town.svg")
   })
 }
