@@ -23,6 +23,7 @@ The spec is a short brief. These are the readings that the program follows.
 4. An exit is a portal only for a named contradiction or collision, and that reason is true.
 5. No corridor runs through a zone, where it would seem to stop.
 6. A zone is marked "no way back" exactly when no chain of exits leads from it to the start.
+7. No two corridors use the same side or corner of a zone.
 
 ## Other rules
 - Names are compared exactly, after trimming, so "Harbor" and "harbor" are two zones. An empty name,
@@ -32,7 +33,7 @@ The spec is a short brief. These are the readings that the program follows.
   B and east from B to A are two one-way passages, and one of them is a portal.
 - An exit that leads back to its own zone is a contradiction.
 - A contradiction's loop may take a one-way exit backward, and its reason says so at that step.
-- A zone has room for one corridor on each side and corner, and for any number of stairs.
+- A zone has room for any number of stairs.
 - No portal could be made a corridor while the rest of the map's corridors and stairs stay. The
   program looks for the fewest portals, but may not find them. Other things being equal, a one-way
   passage gives way to a two-way one, and a later row to an earlier one.

@@ -33,22 +33,42 @@ A few hundred zones take a moment. A grid of 100,000 takes about 4 seconds, and 
 on one floor about 30.
 
 ## How sure it is
+The proofs start from the zones and exits that were read. They stop at the cells, lines, pairs of
+marks and lists of names that are handed over to be written. They don't show that the command
+finishes, or that a check never raises a false alarm.
+
 **Proved**
-- Each exit that was read belongs to exactly one passage, and no passage adds an exit.
+- Each exit belongs to exactly one passage, and no passage adds an exit. Each passage gets either one
+  corridor's line or one pair of marks.
+- A zone is found to have no way back exactly when no chain of exits leads from it to the start, and
+  no way in exactly when none leads to it from the start. The two lists for the findings have those
+  zones' names and no others. Putting them under their headings, and the shading, are only tested.
 - No map at all could draw every exit of a loop that's given as a contradiction.
 
-**Checked on every run,** before anything is written. It's proved that no atlas skips these checks,
-and that the first two mean what they say.
+**Checked on every run,** before anything is written. If a check fails, the command stops with exit
+code 101. It's proved that no atlas skips these checks, and that one which passes keeps these rules.
 - No two zones share a cell.
 - The cells at the ends of every corridor and stair lie in its stated direction.
-- Each portal's reason is about that exit, and sets it against passages that are drawn: they either
-  close an impossible loop with it, or already use the same side of a zone.
+- No two corridors use the same side or corner of a zone.
+- No portal is needless. However the zones were moved, it couldn't join the corridors and stairs.
+- No corridor's line, straight or bent, comes within 3 pixels of a zone other than its own two.
+
+These are checked too, but nothing proves that their checks mean what's said here.
+- Each portal's reason is about that exit, and sets it against passages that are drawn.
+- Each corridor's line runs from the side that its exit names to the opposite side of the next zone,
+  and never turns back.
+
+`--report` draws no lines, so it leaves out the two checks on them.
 
 **Only tested**
-- Reading the table, and the wording of the findings.
-- The picture itself. Tests read the SVG back, and check that each exit is there once, that boxes
-  don't overlap, and that corridors point the right way and miss other zones.
-- Which zones have no way back or no way in.
-- That no portal is needless, and that the checks above pass, on generated and large worlds.
+- Reading the table, and that `--out` is replaced whole and never over the table.
+- The SVG. Scripts read it back, for worlds with chosen starts and with zones that have no exits. They
+  check that each exit is there once, that boxes don't overlap, that corridors point the right way and
+  miss other zones, and that arrowheads and shade are just where the table calls for them.
+- That arrowheads, shade and the zones' colors can be seen. test/rendered.py has Chromium paint some
+  atlases and looks at the pixels. It's skipped if Chromium isn't installed.
+- The wording of the findings. Scripts hold every entry to the table, including the zones, directions
+  and lines in each portal's reason.
+- That the checks above pass, on generated and large worlds.
 
 NOTES.md has the rules, and the choices made where the spec is silent.
