@@ -64,6 +64,13 @@ test "the atlas is printed or saved, but never over the table" with scenarios {
   })
 }
 
+test "a table that comes by standard input isn't replaced either" with scenarios {
+  with_tool(() => {
+    expect run_command("- -o town.csv", input: town) == refused(2, "--out would replace the table")
+    expect read_file("town.csv") == town
+  })
+}
+
 test "an old atlas is replaced whole or not at all" with scenarios {
   with_tool(() => {
     write_file("town.svg", "the old atlas")
