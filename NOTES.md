@@ -46,4 +46,5 @@ The spec is a short brief. These are the readings that the program follows.
   to it. Parts of a floor that no corridor joins are set side by side, and their places mean nothing.
 - Portals and stairs count as ways in and ways back.
 - The same table and options always give the same picture.
-- `--out` is replaced whole or not at all, and is refused if it names the table.
+- `--out` is replaced whole or not at all, and is refused if it names the table or an exact copy
+  of it, since a table that comes through a pipe can't be told from a copy.

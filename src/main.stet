@@ -28,11 +28,13 @@ table Trouble | exit_code: u8 {
 
 data Failure { trouble: Trouble, message: Text }
 
-fn read_world(table: cli.FileOrDash) -> world.World {
-  bytes = io.reader_or_stdin(table.path()).read_all() catch e {
+fn read_bytes(table: cli.FileOrDash) -> List<u8> {
+  io.reader_or_stdin(table.path()).read_all() catch e {
     fail Failure { trouble: :bad_request, message: "{e}" }
   }
+}
 
+fn read_world(bytes: [u8]) -> world.World {
   text = bytes.utf8() else fail Failure { trouble: :bad_table, message: "the table isn't UTF-8" }
   world.read_table(text) catch e { fail Failure { trouble: :bad_table, message: e.message } }
 }
@@ -43,20 +45,28 @@ fn find_start(game: world.World, start: Text?) -> world.Zone {
     else fail Failure { trouble: :bad_request, message: "no zone is named \"{name}\"" }
 }
 
-fn refuse_to_replace_table(options: Options) {
-  (some(table), some(out)) = (options.table.path(), options.out?.path()) else return
-  is_same = io.is_same_file(table, out) catch e {
+// A table that comes through a pipe has no name to compare, so it's known by its bytes too.
+fn holds_table(file: Path, table: cli.FileOrDash, bytes: [u8]) -> Bool {
+  if table.path() is some(path) and io.is_same_file(path, file) { return true }
+  stat = io.stat(file) else return false
+  stat.kind == :file and stat.size == bytes.size and io.read(file) == bytes
+}
+
+fn refuse_to_replace_table(options: Options, bytes: [u8]) {
+  out = options.out?.path() else return
+  is_table = holds_table(out, options.table, bytes) catch e {
     fail Failure { trouble: :bad_request, message: "{e}" }
   }
 
-  if is_same {
+  if is_table {
     fail Failure { trouble: :bad_request, message: "--out would replace the table" }
   }
 }
 
 fn run(options: Options) {
-  game = read_world(options.table)
-  refuse_to_replace_table(options)
+  bytes = read_bytes(options.table)
+  game = read_world(bytes)
+  refuse_to_replace_table(options, bytes)
   map = atlas.build(game, find_start(game, options.start))
   output = if options.report { report.as_text(map) } else { svg.draw(map, options.title) }
   io.save_or_print(options.out?.path(), add => add(output)) catch e {
