@@ -18,6 +18,14 @@ test "a spreadsheet's export is read" {
   expect read_table("from\tdirection\tto\nA, B\tn\tC, D\n").names == ["A, B", "C, D"]
 }
 
+test "other columns may share a name" {
+  expect refusal("from,Note,direction,to,note\nA,x,n,B,y\n") == "accepted"
+}
+
+test "other columns may be full of another separator" {
+  expect refusal("from;direction;to;at (x, y, z, map, shard)\nA;n;B;1, 2, 3, 4, 5\n") == "accepted"
+}
+
 test "a repeated row is the same exit" {
   expect read_table("from,direction,to\nA,n,B\nA,north,B\n").exits.values() == [2]
 }
