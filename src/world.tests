@@ -26,6 +26,35 @@ test "other columns may be full of another separator" {
   expect refusal("from;direction;to;at (x, y, z, map, shard)\nA;n;B;1, 2, 3, 4, 5\n") == "accepted"
 }
 
+table Separator | text: Str {
+  comma         | ","
+  semicolon     | ";"
+  tab           | "\t"
+  bar           | "|"
+}
+
+// A cell of another column, with this many words and this separator between them.
+type WordCount = Int where 0 <= it <= 8
+data Remark { words: WordCount, between: Separator }
+data Extra { place: u8, cells: [Remark; 3] }
+
+fn Remark.written(self, separator: Separator) -> Text {
+  text = List<Text>.filled(@words, "note").join(@between.text)
+  if @between == separator { "\"{text}\"" } else { text }
+}
+
+test "other columns never change the world" (separator: Separator, extras: List<Extra>) {
+  plain = "from,direction,to\nGate,north,Harbor\nMines,,"
+  var rows = plain.lines().map(line => line.split(',').map(word => "{word}"))
+  for extra in extras {
+    for index, remark in extra.cells {
+      rows[index].insert(Int(extra.place) % (rows[index].size + 1), remark.written(separator))
+    }
+  }
+
+  expect read_table(rows.map(row => row.join(separator.text)).join("\n")) == read_table(plain)
+}
+
 test "a repeated row is the same exit" {
   expect read_table("from,direction,to\nA,n,B\nA,north,B\n").exits.values() == [2]
 }
