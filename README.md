@@ -14,7 +14,7 @@ Build it with `stet release -o out/atlas`. Then:
 Without `-o` it prints. `--report` gives the findings as text in place of the picture. `--start` names
 the zone that players should be able to get back to, which is otherwise the table's first.
 
-The table is UTF-8 text, separated by commas, tabs or semicolons. Use `-` to read standard input.
+The table is UTF-8 text, separated by commas, tabs, semicolons or bars. Use `-` to read standard input.
 
     from,direction,to
     Gate,north,Harbor

@@ -1,4 +1,5 @@
 // The zones and exits of a game, as read from the staff's table.
+import arrays
 import csv
 import unicode
 import ./compass { Axis, Direction }
@@ -39,25 +40,28 @@ pub fn World.line_of(self, exit: Exit) -> Int {
 
 pub data BadTable { message: Text }
 
+const columns = ["from", "direction", "to"]
+const separators: [csv.Separator; 4] = [',', ';', '\t', '|']
+
 // Reads CSV that has the columns from, direction and to. A row with only `from` declares a zone.
 pub fn read_table(text: Str) -> World {
   read_rows(text) catch csv.ParseError(e) { fail bad_line(e.line, "{e.kind.message()}") }
 }
 
 fn read_rows(text: Str) -> World {
-  var rows = csv.named_reader(text, csv.guess_separator(text))
-  rows.rename_columns(name => name.trim().lower_ascii())
-  for column in ["from", "direction", "to"] {
-    if not rows.names.any(name => name == column) {
-      fail BadTable { message: "the first row has no column named \"{column}\"" }
-    }
-  }
+  var rows = csv.reader(text, separator_of(text))
+  headings = read_headings(edit rows)
+  places = arrays.map(columns, column => place_of(column, headings, rows.line))
 
   var zones = Map<Text, Zone>(), exits = Map<Exit, Int>()
   while rows.next() {
     invariant every exit, _ in exits { exit.from < zones.size and exit.to < zones.size }
 
-    (from_name, word, to_name) = (cell(rows, "from"), cell(rows, "direction"), cell(rows, "to"))
+    if rows.row.size != headings.size {
+      fail csv.ParseError { line: rows.line, kind: :wrong_cell_count }
+    }
+
+    [from_name, word, to_name] = arrays.map(places, place => unicode.trim(rows.row[place]))
     is_exit = not word.is_empty() or not to_name.is_empty()
     if from_name.is_empty() and not is_exit { continue }
 
@@ -74,8 +78,28 @@ fn read_rows(text: Str) -> World {
   World { names: zones.keys(), exits }
 }
 
-fn cell(rows: csv.Reader, column: Str) -> Text {
-  unicode.trim(rows.get(column) else panic("the header has this column"))
+// The one that splits the first row into our columns. If none does, a guess gives the best message.
+fn separator_of(text: Str) -> csv.Separator {
+  for separator in separators {
+    var rows = csv.reader(text, separator)
+    headings = read_headings(edit rows) catch _ { continue }
+    if columns.all(column => headings.has(column)) { return separator }
+  }
+
+  csv.guess_separator(text)
+}
+
+fn read_headings(edit rows: csv.Reader) -> List<Text> {
+  if rows.next() { rows.row.map(name => name.trim().lower_ascii()) } else { [] }
+}
+
+fn place_of(column: Str, headings: [Text], line: Size) -> Size {
+  if headings.count(heading => heading == column) > 1 {
+    fail csv.ParseError { line, kind: :duplicate_column }
+  }
+
+  headings.find_where(heading => heading == column)
+    else fail BadTable { message: "the first row has no column named \"{column}\"" }
 }
 
 fn zone_named(edit zones: Map<Text, Zone>, name: Str, line: Int) -> Zone {

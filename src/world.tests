@@ -63,6 +63,9 @@ test "a mistake is refused with its line" {
   header = "from,direction,to\n"
   expect refusal("") == "the first row has no column named \"from\""
   expect refusal("from,to\nA,B\n") == "the first row has no column named \"direction\""
+  expect refusal("from,direction,to,To\nA,n,B,C\n") == "line 1: two columns have the same name"
+  expect refusal(header + each("A", "A,n", "A,n,B,C", "A,n,B,"))
+    == "line 2: a row has a different number of cells than the header"
   expect refusal(header) == "the table has no zones"
   expect refusal("{header}A,in,B") == "line 2: \"in\" isn't a compass direction, up or down"
   expect refusal("{header}A,,B") == "line 2: \"\" isn't a compass direction, up or down"
