@@ -32,6 +32,17 @@ test "two diagonals in one gutter don't hide each other" {
   expect first.size > 2 and second.size > 2 and (first[1].y - second[1].y).abs() >= 10
 }
 
+test "a fourth diagonal in a gutter has a track of its own too" {
+  var rows = "A0 se B7; A1 se B8; A2 se B9; A3 se B10"
+  for at in 0..10 {
+    rows.add("; A{at} e A{at + 1}; B{at} e B{at + 1}; A{at} s B{at}")
+  }
+
+  map = atlas.build(world_of(rows), 0)
+  routes = plan(map, sheet.measure(map))
+  expect Set.of(routes[..4].map(found => found.points[1].y)).size == 4
+}
+
 fn line(places: [(Int, Int)]) -> List<Point> { places.map(((x, y)) => Point { x, y }) }
 
 // Zones 0, 1 and 2 are in a row, and zone 3 is below zone 2.
