@@ -14,6 +14,7 @@ CAPTIONS = {
     "southwest": "SW", "west": "W", "northwest": "NW", "up": "▲", "down": "▼",
 }
 BUCKET = 256
+CASING = 10  # A corridor covers a strip this wide.
 
 
 def sign(n):
@@ -139,6 +140,21 @@ def check_corridors(picture, exits):
     return shown
 
 
+def check_tracks(picture):
+    """Where two corridors run the same way along a row or a column, neither is under the other."""
+    for along, across in [(0, 1), (1, 0)]:
+        tracks = collections.defaultdict(list)
+        for group in picture.having("corridor"):
+            route = route_of(group)
+            for a, b in zip(route, route[1:]):
+                if a[across] == b[across]:
+                    tracks[a[across]].append((*sorted([a[along], b[along]]), group.get("data-lines")))
+        for place in list(tracks):
+            legs = sorted(leg for near in range(place, place + CASING) for leg in tracks.get(near, []))
+            for (_, end, one), (start, _, other) in zip(legs, legs[1:]):
+                assert end < start or one == other, f"the corridors of lines {one} and {other} share a track"
+
+
 def check_marks(picture, exits):
     """Returns the lines of the table that the stairs and portals stand for."""
     pairs = collections.defaultdict(list)
@@ -220,6 +236,7 @@ def draw_and_check(rows, start=None):
     check_zones(picture, table)
     shown = check_corridors(picture, table.exits) + check_marks(picture, table.exits)
     assert sorted(shown) == sorted(table.exits), "an exit is missing, or is shown twice"
+    check_tracks(picture)
     check_arrowheads(picture, table)
     check_shade(picture, table)
     check_layers(picture)

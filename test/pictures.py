@@ -33,6 +33,20 @@ for width, height in itertools.product(range(2, 7), repeat=2):
     grid.append((f"0,{height - 1}", "northeast", f"{width - 1},0"))
     assert not draw_and_check(grid).portals()
 
+# Diagonals that crowd the gutter between two streets, which run either way.
+for (along, across), count, slants in itertools.product(
+    [("east", "south"), ("south", "east")], [1, 2, 3, 4, 5, 9], ["\\", "/", "\\/"]
+):
+    length = 2 * count + 6
+    rows = [(f"{street}{n}", along, f"{street}{n + 1}") for street in "AB" for n in range(length)]
+    rows += [(f"A{n}", across, f"B{n}") for n in range(length + 1)]
+    for n in range(count):
+        if "\\" in slants:
+            rows.append((f"A{n}", "southeast", f"B{n + count + 6}"))
+        if "/" in slants:
+            rows.append((f"B{n}", "northeast" if along == "east" else "southwest", f"A{n + count + 6}"))
+    assert not draw_and_check(rows).portals()
+
 for seed in range(150):
     rng = random.Random(seed)
     rows = []
