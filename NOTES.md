@@ -41,7 +41,8 @@ The spec is a short brief. These are the readings that the program follows.
 - A one-way corridor has an arrowhead where it arrives, which no other corridor covers.
 - The shade for "no way back" is under those zones and the corridors between them. A corridor that
   leads into such an area isn't shaded.
-- A diagonal that would touch a zone bends around it, and never turns back.
+- A diagonal that would touch a zone bends around it, and never turns back. Each bent diagonal has a
+  track of its own between the zones. If more than three need one gap, all of the map's gaps widen.
 - The table's first zone is on the ground floor, as is the first zone of any part that no exit joins
   to it. Parts of a floor that no corridor joins are set side by side, and their places mean nothing.
 - Portals and stairs count as ways in and ways back.

@@ -8,29 +8,34 @@ import ./world { Exit }
 // The line for one of an atlas's passages, from where its exit starts to where that leads.
 pub data Route { passage: Size, points: List<Point> }
 
-// Returns a route for each corridor. The router only proposes them, and each is checked here.
-pub fn plan(atlas: Atlas, page: Sheet) -> List<Route> {
+pub data Plan { page: Sheet, routes: List<Route> }
+
+// Returns a sheet, with a route for each corridor. The router only proposes them, and each is
+// checked here.
+pub fn plan(atlas: Atlas) -> Plan {
   claim every index in 0..atlas.passages.size {
-    result.count(route => route.passage == index) == if atlas.is_corridor(index) { 1 } else { 0 }
+    result.routes.count(route => route.passage == index)
+      == if atlas.is_corridor(index) { 1 } else { 0 }
   }
 
-  claim every route in result {
+  claim every route in result.routes {
     route.passage < atlas.passages.size
-      and runs_truly(route.points, atlas.passages[route.passage].exit, page.boxes)
-      and avoids_zones(route.points, atlas.passages[route.passage].exit, page.boxes)
+      and runs_truly(route.points, atlas.passages[route.passage].exit, result.page.boxes)
+      and avoids_zones(route.points, atlas.passages[route.passage].exit, result.page.boxes)
   }
 
+  (page, lines) = propose(atlas)
   zones = Obstacles(page.boxes)
-  var found = List<Route>(), router = Router {}
+  var found = List<Route>()
   for index, passage in atlas.passages {
     if not atlas.is_corridor(index) { continue }
-    points = router.route(page, atlas.cells, passage.exit)
+    points = lines[index]
     if not runs_truly(points, passage.exit, page.boxes) { panic("a corridor runs the wrong way") }
     if not check_clear(points, passage.exit, zones) { panic("a corridor runs through a zone") }
     found.push(Route { passage: index, points })
   }
 
-  found
+  Plan { page, routes: found }
 }
 
 // Whether the line goes from the side that the exit names to the opposite side of the zone that it
@@ -87,17 +92,46 @@ const clearance = 6
 // A point on a route, which is in the gutter just above or below this row.
 data Waypoint { point: Point, row: Int }
 
-// A gutter has three tracks, this many pixels from its middle, so bent diagonals can run side by
-// side.
-const tracks = [0, -10, 10]
+fn Waypoint.shifted(self, offset: Int) -> Waypoint {
+  Waypoint { ..self, point: Point { x: @point.x + offset, y: @point.y + offset } }
+}
+
+// Bent diagonals run side by side in a gutter, on tracks that are this many pixels apart.
+const track_width = 10
+
+// This has room for three tracks.
+const least_gutter = 4 * track_width
+
+// Returns a sheet, and each passage's line on it. The gutters widen until every bent diagonal has a
+// track of its own.
+fn propose(atlas: Atlas) -> (Sheet, List<List<Point>>) {
+  var gutter = least_gutter
+  loop {
+    page = sheet.measure(atlas, gutter)
+    if route_all(atlas, page) is some(lines) { return (page, lines) }
+    gutter = (gutter * 3 / 2).round_up(2 * track_width)
+  }
+}
+
+// A stair or a portal gets an empty line. Returns none if a gutter is too crowded.
+fn route_all(atlas: Atlas, page: Sheet) -> List<List<Point>>? {
+  var lines = List.filled_by(atlas.passages.size, _ => List<Point>()), router = Router {}
+  for index, passage in atlas.passages {
+    if atlas.is_corridor(index) {
+      lines[index] = try router.route(page, atlas.cells, passage.exit)
+    }
+  }
+
+  lines
+}
 
 // Remembers where earlier corridors have run.
 type Router { taken: Set<Point> = Set() }
 
 // A corridor leaves by the side or corner that its direction names, and enters by the opposite one.
 // It's straight, unless it's a diagonal with a zone in its way. Then it bends in the gutters, and
-// never turns back.
-fn Router.route(edit self, page: Sheet, cells: [Cell], exit: Exit) -> List<Point> {
+// never turns back. Returns none if they have no track left for it.
+fn Router.route(edit self, page: Sheet, cells: [Cell], exit: Exit) -> List<Point>? {
   (from, to) = (cells[exit.from], cells[exit.to])
   first = Waypoint { point: door(page.boxes[exit.from], exit.direction), row: from.row }
   last = Waypoint { point: door(page.boxes[exit.to], exit.direction.opposite()), row: to.row }
@@ -107,7 +141,8 @@ fn Router.route(edit self, page: Sheet, cells: [Cell], exit: Exit) -> List<Point
   }
 
   // Follow the gutters, but go straight from each bend for as long as the way is clear.
-  stops = [first] + @take_track(junctions(panel, from, to, exit.direction)) + [last]
+  track = try @take_track(junctions(panel, from, to, exit.direction), panel.gutter)
+  stops = [first] + track + [last]
   var route: List<Point> = [first.point], bend = 0
   for next in 2..stops.size {
     if is_clear(panel, stops[bend], stops[next], [from, to]) { continue }
@@ -118,16 +153,18 @@ fn Router.route(edit self, page: Sheet, cells: [Cell], exit: Exit) -> List<Point
   route + [last.point]
 }
 
-// Moves the waypoints onto the track that earlier corridors have used least.
-fn Router.take_track(edit self, middles: [Waypoint]) -> List<Waypoint> {
-  choices = tracks.map(offset => middles.map(stop => {
-    Waypoint { ..stop, point: Point { x: stop.point.x + offset, y: stop.point.y + offset } }
-  }))
+// Moves the waypoints onto the free track that's nearest the middle, if the gutters have one.
+fn Router.take_track(edit self, middles: [Waypoint], gutter: Int) -> List<Waypoint>? {
+  for distance in 0..gutter / 2 by track_width {
+    for offset in [-distance, distance] {
+      if middles.any(stop => @taken.has(stop.shifted(offset).point)) { continue }
+      stops = middles.map(stop => stop.shifted(offset))
+      for stop in stops { @taken.add(stop.point) }
+      return stops
+    }
+  }
 
-  best = choices.find_min_by(stops => stops.count(stop => @taken.has(stop.point)))
-    else panic("there are tracks")
-  for stop in choices[best] { @taken.add(stop.point) }
-  choices[best]
+  none
 }
 
 fn door(box: Rect, side: Direction) -> Point {
@@ -145,7 +182,7 @@ fn junctions(panel: Panel, from: Cell, to: Cell, heading: Direction) -> List<Way
   while across < columns and down < rows {
     row = from.row + down * heading.rows
     box = panel.cell(from.column + across * heading.columns, row)
-    found.push(Waypoint { point: door(box.grown(sheet.gutter / 2), heading), row })
+    found.push(Waypoint { point: door(box.grown(panel.gutter / 2), heading), row })
     if (across + 1) * rows <= (down + 1) * columns and (across + 1 < columns or down + 1 == rows) {
       across += 1
     } else {
@@ -165,8 +202,8 @@ fn is_clear(panel: Panel, a: Waypoint, b: Waypoint, ends: [Cell]) -> Bool {
     if top >= bottom { continue }
 
     (enters, leaves) = (x_at(high, low, top), x_at(high, low, bottom))
-    leftmost = (min(enters, leaves) - band.right()).ceil_div(sheet.column_pitch)
-    rightmost = (max(enters, leaves) - band.left).floor_div(sheet.column_pitch)
+    leftmost = (min(enters, leaves) - band.right()).ceil_div(panel.column_pitch())
+    rightmost = (max(enters, leaves) - band.left).floor_div(panel.column_pitch())
     for column in leftmost..=rightmost {
       cell = Cell { column, row, floor: panel.floor }
       if panel.occupied.has(cell) and not ends.has(cell) { return false }

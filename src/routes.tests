@@ -3,7 +3,7 @@ import ./samples { Row, world_from, world_of }
 // The route of the table's first exit.
 fn route(rows: Str) -> List<Point> {
   map = atlas.build(world_of(rows), 0)
-  plan(map, sheet.measure(map))[0].points
+  plan(map).routes[0].points
 }
 
 const square = "A se Z; A e B; B e C; C s D; D s Z; A s E; E s F; F e G; G e Z"
@@ -27,7 +27,7 @@ test "two diagonals in one gutter don't hide each other" {
   }
 
   map = atlas.build(world_of(rows), 0)
-  routes = plan(map, sheet.measure(map))
+  routes = plan(map).routes
   (first, second) = (routes[0].points, routes[1].points)
   expect first.size > 2 and second.size > 2 and (first[1].y - second[1].y).abs() >= 10
 }
@@ -39,7 +39,7 @@ test "a fourth diagonal in a gutter has a track of its own too" {
   }
 
   map = atlas.build(world_of(rows), 0)
-  routes = plan(map, sheet.measure(map))
+  routes = plan(map).routes
   expect Set.of(routes[..4].map(found => found.points[1].y)).size == 4
 }
 
@@ -78,5 +78,5 @@ test "the check refuses a corridor that uses the wrong side or turns back" {
 
 test "any table's corridors pass the checks" (rows: List<Row>) {
   map = atlas.build(world_from(rows), 0)
-  expect plan(map, sheet.measure(map)).all(found => map.is_corridor(found.passage))
+  expect plan(map).routes.all(found => map.is_corridor(found.passage))
 }

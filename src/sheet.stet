@@ -15,8 +15,6 @@ const zone_width = 116
 const padding = 7
 const inner_width = zone_width - 2 * padding
 const least_height = 42
-pub const gutter = 40
-pub const column_pitch = zone_width + gutter
 const panel_margin = 28
 const panel_heading = 30
 
@@ -56,7 +54,9 @@ fn Face.new(name: Str, marks: [Mark]) -> Face {
 }
 
 // Row n reaches from row_tops[n] to a gutter before row_tops[n + 1].
-pub data Panel { floor: Int, frame: Rect, row_tops: List<Int>, occupied: Set<Cell> }
+pub data Panel { floor: Int, frame: Rect, gutter: Int, row_tops: List<Int>, occupied: Set<Cell> }
+
+pub fn Panel.column_pitch(self) -> Int { zone_width + @gutter }
 
 pub data Sheet { extent: Extent, panels: List<Panel>, boxes: List<Rect>, faces: List<Face> }
 
@@ -64,15 +64,15 @@ pub fn Sheet.panel(self, floor: Int) -> read Panel {
   @panels[@panels.partition_point(panel => panel.floor > floor)]
 }
 
-// The highest floor comes first.
-pub fn measure(atlas: Atlas) -> Sheet {
+// The highest floor comes first. `gutter` is the space between one zone's box and the next.
+pub fn measure(atlas: Atlas, gutter: Int) -> Sheet {
   cells = atlas.cells
   zone_marks = marks.by_zone(atlas)
   faces = List.filled_by(cells.size, zone => Face(atlas.world.names[zone], zone_marks[zone]))
   by_floor = List.filled_by(cells.size, zone => Zone(zone)).group_by(zone => cells[zone].floor)
   floors = by_floor.entry_list().sorted_by(entry => -entry.key)
 
-  var panels = floors.map(entry => measure_panel(atlas, faces, entry.key, entry.value))
+  var panels = floors.map(entry => measure_panel(atlas, faces, entry.key, entry.value, gutter))
   packing = shelves.pack(
     panels.map(panel => Extent { width: panel.frame.width, height: panel.frame.height }),
     20,
@@ -98,7 +98,7 @@ pub fn measure(atlas: Atlas) -> Sheet {
 }
 
 // Each row is as tall as its fullest zone, so the gutters between boxes are straight.
-fn measure_panel(atlas: Atlas, faces: [Face], floor: Int, zones: [Zone]) -> Panel {
+fn measure_panel(atlas: Atlas, faces: [Face], floor: Int, zones: [Zone], gutter: Int) -> Panel {
   var heights = List<Int>(), columns = 0
   for zone in zones {
     cell = atlas.cells[zone]
@@ -110,18 +110,18 @@ fn measure_panel(atlas: Atlas, faces: [Face], floor: Int, zones: [Zone]) -> Pane
   var row_tops: List<Int> = [panel_heading + panel_margin]
   for row, height in heights { row_tops.push(row_tops[row] + height + gutter) }
 
-  width = columns * column_pitch - gutter + 2 * panel_margin
+  width = columns * (zone_width + gutter) - gutter + 2 * panel_margin
   height = row_tops[heights.size] - gutter + panel_margin
   occupied = Set.of(zones.map(zone => atlas.cells[zone]))
-  Panel { floor, frame: Rect { left: 0, top: 0, width, height }, row_tops, occupied }
+  Panel { floor, frame: Rect { left: 0, top: 0, width, height }, gutter, row_tops, occupied }
 }
 
 // The box that a zone in this cell would have.
 pub fn Panel.cell(self, column: Int, row: Int) -> Rect {
   Rect {
-    left: @frame.left + panel_margin + column * column_pitch,
+    left: @frame.left + panel_margin + column * @column_pitch(),
     top: @frame.top + @row_tops[row],
     width: zone_width,
-    height: @row_tops[row + 1] - @row_tops[row] - gutter,
+    height: @row_tops[row + 1] - @row_tops[row] - @gutter,
   }
 }

@@ -6,7 +6,7 @@ import ./margins
 import ./marks { Mark }
 import ./passages { Passage }
 import ./report
-import ./routes
+import ./routes { Plan, Route }
 import ./sheet { Panel, Point, Rect, Sheet }
 import ./world { Exit, Zone }
 
@@ -15,7 +15,7 @@ const margin = 24
 const header_height = 60
 
 pub fn draw(atlas: Atlas, title: Str) -> Text {
-  page = sheet.measure(atlas)
+  Plan { page, routes: corridors } = routes.plan(atlas)
   summary = report.summary(atlas)
   heading_width = max(lettering.width(title, 30), lettering.width(summary, 12))
   inner_width = max(page.extent.width, max(heading_width, margins.least_width))
@@ -39,7 +39,7 @@ pub fn draw(atlas: Atlas, title: Str) -> Text {
     <text class="note" x="{margin}" y="{margin + 46}">{summary}</text>
     <g transform="translate({margin} {legend_top})">{legend.markup}</g>
     <g transform="translate({margin} {map_top})">
-    {panels}{shade_zones(atlas, page)}{draw_corridors(atlas, page)}{zones}</g>
+    {panels}{shade_zones(atlas, page)}{draw_corridors(atlas, corridors)}{zones}</g>
     <g transform="translate({margin} {findings_top})">{findings.markup}</g>
     </svg>
 
@@ -113,9 +113,9 @@ fn line_list(atlas: Atlas, exits: [Exit]) -> Text {
 }
 
 // The arrowheads come last, since a corridor that passes a zone would cover those that point at it.
-fn draw_corridors(atlas: Atlas, page: Sheet) -> Html {
+fn draw_corridors(atlas: Atlas, planned: [Route]) -> Html {
   var shades = List<Html>(), corridors = List<Html>(), arrowheads = List<Html>()
-  for route in routes.plan(atlas, page) {
+  for route in planned {
     passage = atlas.passages[route.passage]
     points = point_list(route.points)
     is_stranded = not atlas.reach.has_way_back[passage.exit.from]
