@@ -1,6 +1,7 @@
 """Holds an atlas to the rules in NOTES.md, using nothing but the SVG and the table."""
 import collections
 import csv
+import math
 import os
 import subprocess
 import xml.etree.ElementTree as ET
@@ -74,6 +75,29 @@ def touches(a, b, bounds, box):
     return meets_bounds and sides not in ({1}, {-1})
 
 
+def distance(point, route):
+    def to_leg(a, b):
+        along = sum((point[i] - a[i]) * (b[i] - a[i]) for i in (0, 1)) / math.dist(a, b) ** 2
+        return math.dist(point, [a[i] + min(max(along, 0), 1) * (b[i] - a[i]) for i in (0, 1)])
+    return min(map(to_leg, route, route[1:]))
+
+
+def bounds_of(points):
+    return (*map(min, zip(*points)), *map(max, zip(*points)))
+
+
+def spread_along(route, count):
+    """This many points, at even distances along the route."""
+    legs = list(zip(route, route[1:]))
+    step = sum(math.dist(a, b) for a, b in legs) / count
+    gone = step / 2
+    for a, b in legs:
+        while gone < math.dist(a, b):
+            yield [a[i] + (b[i] - a[i]) * gone / math.dist(a, b) for i in (0, 1)]
+            gone += step
+        gone -= math.dist(a, b)
+
+
 class Picture:
     def __init__(self, path):
         self.elements = list(ET.parse(path).iter())
@@ -132,7 +156,7 @@ def check_corridors(picture, exits):
         assert points[-1] == door(picture.boxes[end], STEPS[OPPOSITE[way]]), lines
         for a, b in zip(points, points[1:]):
             assert all(sign(b[i] - a[i]) in (0, STEPS[way][i]) for i in (0, 1)), lines
-            bounds = (min(a[0], b[0]), min(a[1], b[1]), max(a[0], b[0]), max(a[1], b[1]))
+            bounds = bounds_of([a, b])
             others = picture.near(bounds) - {picture.boxes[start], picture.boxes[end]}
             assert not any(touches(a, b, bounds, box) for box in others), lines
         assert tuple(sign(points[-1][i] - points[0][i]) for i in (0, 1)) == STEPS[way], lines
@@ -153,6 +177,18 @@ def check_tracks(picture):
             legs = sorted(leg for near in range(place, place + CASING) for leg in tracks.get(near, []))
             for (_, end, one), (start, _, other) in zip(legs, legs[1:]):
                 assert end < start or one == other, f"the corridors of lines {one} and {other} share a track"
+
+
+def check_in_view(picture):
+    """At least half of each corridor is clear of those drawn over it. This is slow on a large world."""
+    over = []
+    for group in reversed(picture.having("corridor")):
+        route = route_of(group)
+        bounds = grown(bounds_of(route), CASING)
+        near = [other for other, its_bounds in over if overlap(bounds, its_bounds)]
+        hidden = sum(any(distance(point, other) <= CASING / 2 for other in near) for point in spread_along(route, 20))
+        assert hidden <= 10, f"most of the corridor of lines {group.get('data-lines')} is hidden"
+        over.append((route, bounds))
 
 
 def check_marks(picture, exits):

@@ -7,8 +7,15 @@ import random
 import sys
 
 sys.dont_write_bytecode = True
-from check_picture import draw_and_check
+import check_picture
 from table import OPPOSITE
+
+
+def draw_and_check(rows, start=None):
+    picture = check_picture.draw_and_check(rows, start)
+    check_picture.check_in_view(picture)
+    return picture
+
 
 example = pathlib.Path(__file__).parent.parent / "examples" / "saltmarsh.csv"
 with open(example, newline="", encoding="utf-8") as file:

@@ -17,7 +17,7 @@ import subprocess
 import sys
 
 sys.dont_write_bytecode = True
-from check_picture import draw_and_check, grown
+from check_picture import distance, draw_and_check, grown
 from table import OPPOSITE, Table
 
 ORANGE, SHADE, PANEL = "c26a00", "f4cdc5", "fbf8ef"
@@ -46,13 +46,6 @@ def beside(end, previous, back, aside):
     length = math.dist(end, previous)
     x, y = ((previous[i] - end[i]) / length for i in (0, 1))
     return [(end[0] + back * x + side * y, end[1] + back * y - side * x) for side in (aside, -aside)]
-
-
-def distance(point, route):
-    def to_leg(a, b):
-        along = sum((point[i] - a[i]) * (b[i] - a[i]) for i in (0, 1)) / math.dist(a, b) ** 2
-        return math.dist(point, [a[i] + min(max(along, 0), 1) * (b[i] - a[i]) for i in (0, 1)])
-    return min(map(to_leg, route, route[1:]))
 
 
 def is_apart(point, routes, own=None):
