@@ -37,7 +37,8 @@ The spec is a short brief. These are the readings that the program follows.
 - No portal could be made a corridor while the rest of the map's corridors and stairs stay. The
   program looks for the fewest portals, but may not find them. Other things being equal, a one-way
   passage gives way to a two-way one, and a later row to an earlier one.
-- Corridors may cross, and a crossing is drawn as a bridge. It's never a reason for a portal.
+- Corridors may cross, and the shorter one bridges the longer. A crossing is never a reason for a
+  portal.
 - A one-way corridor has an arrowhead where it arrives, which no other corridor covers.
 - The shade for "no way back" is under those zones and the corridors between them. A corridor that
   leads into such an area isn't shaded.

@@ -8,6 +8,12 @@ import ./world { Exit }
 // The line for one of an atlas's passages, from where its exit starts to where that leads.
 pub data Route { passage: Size, points: List<Point> }
 
+// Measured across and then down, which is as far for a bent line as for a straight one.
+pub fn Route.length(self) -> Int {
+  (first, last) = (@points[0], @points[@points.size - 1])
+  (last.x - first.x).abs() + (last.y - first.y).abs()
+}
+
 pub data Plan { page: Sheet, routes: List<Route> }
 
 // Returns a sheet, with a route for each corridor. The router only proposes them, and each is

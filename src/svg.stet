@@ -112,10 +112,11 @@ fn line_list(atlas: Atlas, exits: [Exit]) -> Text {
   exits.map(exit => "{atlas.world.line_of(exit)}").join(" ")
 }
 
-// The arrowheads come last, since a corridor that passes a zone would cover those that point at it.
+// Long corridors come first, since they can spare the length that a bridge covers. The arrowheads
+// come last, since a corridor that passes a zone would cover those that point at it.
 fn draw_corridors(atlas: Atlas, planned: [Route]) -> Html {
   var shades = List<Html>(), corridors = List<Html>(), arrowheads = List<Html>()
-  for route in planned {
+  for route in planned.sorted_by(route => -route.length()) {
     passage = atlas.passages[route.passage]
     points = point_list(route.points)
     is_stranded = not atlas.reach.has_way_back[passage.exit.from]
