@@ -96,3 +96,16 @@ test "a passage that would cost two portals becomes one itself" {
 
   expect portal_lines(world_of(rows.join(";"))) == [2]
 }
+
+// The steps that it takes to admit these exits in this order, for each of them.
+fn steps_for_each(zone_count: Size, exits: [Exit]) -> Int {
+  ways = exits.map(exit => Passage { exit, is_two_way: true })
+  admit_in_order(zone_count, ways, List.filled_by(ways.size, index => Size(index))).steps
+    / ways.size
+}
+
+test "a long road north is no more work than one south" {
+  north = List.filled_by(2000, at => Exit { from: at, direction: :north, to: at + 1 })
+  south = north.map(exit => Exit { ..exit, direction: :south })
+  expect steps_for_each(2001, north) == steps_for_each(2001, south)
+}
