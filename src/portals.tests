@@ -1,3 +1,4 @@
+import random
 import ./compass { Axis }
 import ./passages
 import ./samples { Row, world_from, world_of }
@@ -108,4 +109,24 @@ test "a long road north is no more work than one south" {
   north = List.filled_by(2000, at => Exit { from: at, direction: :north, to: at + 1 })
   south = north.map(exit => Exit { ..exit, direction: :south })
   expect steps_for_each(2001, north) == steps_for_each(2001, south)
+}
+
+type Listing = outward | homeward | shuffled
+
+test "a world with no loops takes work in proportion to its size" (
+  first: Direction,
+  turns: List<Direction>,
+  branches: Bool,
+  listing: Listing,
+) {
+  var rng = random.new(0), pattern = [first] + turns
+  var exits = List.filled_by(500, at => Exit {
+    from: if branches { max(at - rng.below(3), 0) } else { at },
+    direction: pattern[at % pattern.size],
+    to: at + 1,
+  })
+
+  if listing == :homeward { exits.reverse() }
+  if listing == :shuffled { rng.shuffle(edit exits) }
+  expect steps_for_each(501, exits) <= 2 * steps_to_admit + 10
 }
