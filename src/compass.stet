@@ -42,6 +42,9 @@ pub fn Direction.along(self, axis: Axis) -> Sign {
 
 pub fn Direction.is_stair(self) -> Bool { @floors != 0 }
 
+// Whether it says anything about the axis. A stair may come out anywhere on its floor.
+pub fn Direction.binds(self, axis: Axis) -> Bool { axis == :floor or not @is_stair() }
+
 pub fn Direction.is_diagonal(self) -> Bool { @columns != 0 and @rows != 0 }
 
 // The direction in which an axis counts.

@@ -1,4 +1,5 @@
 // Decides which passages can't be drawn in their directions, and so become portals.
+import graph
 import ./compass { Axis, Direction }
 import ./passages { Passage }
 import ./spacing { Gap, Spacing }
@@ -40,7 +41,8 @@ pub fn choose(zone_count: Size, passages: [Passage]) -> List<Reason?> {
 }
 
 fn admit_in_order(zone_count: Size, passages: [Passage], take order: List<Size>) -> Attempt {
-  var geometry = Geometry(zone_count), reasons = List<Reason?>.filled(passages.size, none)
+  var geometry = Geometry(zone_count, order.map(index => passages[index].exit))
+  var reasons = List<Reason?>.filled(passages.size, none)
   for index in order { reasons[index] = geometry.admit(passages[index].exit) }
   pushes = geometry.orderings.sum(ordering => ordering.spacing.pushes)
   Attempt { order, reasons, steps: steps_to_admit * (zone_count + passages.size) + pushes }
@@ -86,13 +88,37 @@ type Ordering { axis: Axis, spacing: Spacing, steps: List<Exit> = [] }
 
 type Geometry { orderings: List<Ordering>, sides: Map<(Zone, Direction), Exit> = Map() }
 
-fn Geometry.new(zone_count: Size) -> Geometry {
+// `expected` has the exits that will ask to be admitted, in order.
+fn Geometry.new(zone_count: Size, expected: [Exit]) -> Geometry {
   Geometry {
     orderings: Axis.all.map(axis => Ordering {
       axis,
-      spacing: Spacing(List.filled(zone_count, 0)),
+      spacing: Spacing(first_guess(zone_count, expected, axis)),
     }),
   }
+}
+
+// Positions that suit each exit but those that close a loop. Any would give the same verdicts, but
+// if all zones began level, each step of a road could push all the rest of it along.
+fn first_guess(zone_count: Size, exits: [Exit], axis: Axis) -> List<Int> {
+  var joined = graph.UnionFind.new(), around = List.filled_by(zone_count, _ => List<Exit>())
+  for exit in exits {
+    if not exit.direction.binds(axis) or not joined.union(exit.from, exit.to) { continue }
+    for end in [exit, exit.reversed()] { around[end.from].push(end) }
+  }
+
+  var positions = List.filled(zone_count, 0), is_placed = List.filled(zone_count, false)
+  var due = List.filled_by(zone_count, zone => Zone(zone))
+  while due.pop() is some(zone) {
+    is_placed[zone] = true
+    for exit in around[zone] {
+      if is_placed[exit.to] { continue }
+      positions[exit.to] = positions[zone] + exit.direction.along(axis)
+      due.push(exit.to)
+    }
+  }
+
+  positions
 }
 
 // Adds the exit's constraints, or else returns why it can't and adds none of them.
@@ -121,10 +147,9 @@ fn Geometry.admit(edit self, exit: Exit) -> Reason? {
 }
 
 // Returns the impossible ring that the exit would close, if there is one. An exit that doesn't move
-// along this axis adds a gap of 0 each way, which keeps its ends level. A stair may come out
-// anywhere on its floor.
+// along this axis adds a gap of 0 each way, which keeps its ends level.
 fn Ordering.add(edit self, exit: Exit) -> List<Exit>? {
-  if exit.direction.is_stair() and @axis != :floor { return none }
+  if not exit.direction.binds(@axis) { return none }
   for step in [exit, exit.reversed()] {
     least = step.direction.along(@axis)
     if least < 0 { continue }
