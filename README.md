@@ -40,6 +40,7 @@ finishes, or that a check never raises a false alarm.
 **Proved**
 - Each exit belongs to exactly one passage, and no passage adds an exit. Each passage gets either one
   corridor's line or one pair of marks.
+- A passage is one-way exactly when the table has no exit that comes straight back.
 - A zone is found to have no way back exactly when no chain of exits leads from it to the start, and
   no way in exactly when none leads to it from the start. The two lists for the findings have those
   zones' names and no others. Putting them under their headings, and the shading, are only tested.

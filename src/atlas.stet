@@ -23,6 +23,9 @@ pub type Atlas {
   claim every exit: Exit {
     @passages.count(passage => passage.carries(exit)) == if @world.exits.has(exit) { 1 } else { 0 }
   }
+  claim every passage in @passages {
+    passage.is_two_way == @world.exits.has(passage.exit.reversed())
+  }
 
 // A passage that isn't a corridor is a stair or a portal.
 pub fn Atlas.is_corridor(self, passage: Size) -> Bool {

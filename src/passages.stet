@@ -19,6 +19,9 @@ pub fn pair_up(exits: Map<Exit, Int>) -> List<Passage> {
     result.count(passage => passage.carries(exit)) == if exits.has(exit) { 1 } else { 0 }
   }
 
+  // A passage is one-way only if nothing comes straight back.
+  claim every passage in result { passage.is_two_way == exits.has(passage.exit.reversed()) }
+
   var passages = List<Passage>(), carried = Set<Exit>()
   for exit, _ in exits {
     invariant every other: Exit {
