@@ -14,6 +14,12 @@ The spec is a short brief. These are the readings that the program follows.
   another.
 - **What about exits such as "in" or "teleport"?** They're refused, since they have no direction to
   draw and no contradiction to name.
+- **Is a bare "Cave", with no separators, a zone?** It's refused. If it were accepted, a row that was
+  cut short or typed with the wrong separator would quietly become a zone, and its exit would be lost.
+- **Are names that only look alike one zone?** They're two, as with a doubled space, an invisible
+  character or another encoding of an accent. That can show a trap that the game doesn't have. They
+  could be merged or refused instead.
+- **How large can a world be?** No limit is set. README.md says which worlds are slow.
 
 ## Rules that must always hold
 1. No two zones share a cell.

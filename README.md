@@ -14,7 +14,8 @@ Build it with `stet release -o out/atlas`. Then:
 Without `-o` it prints. `--report` gives the findings as text in place of the picture. `--start` names
 the zone that players should be able to get back to, which is otherwise the table's first.
 
-The table is UTF-8 text, separated by commas, tabs, semicolons or bars. Use `-` to read standard input.
+The table is UTF-8 text, separated by commas, tabs, semicolons or bars. Use `-` to read standard
+input.
 
     from,direction,to
     Gate,north,Harbor
@@ -23,14 +24,16 @@ The table is UTF-8 text, separated by commas, tabs, semicolons or bars. Use `-` 
     Hermit's Cave,,
 
 Each row is one exit, so a two-way passage takes two. A direction is one of the eight compass points,
-up or down, in full or as initials. A row with only `from` is a zone with no exits. Other columns are
-ignored.
+up or down, in full or as initials. Every row needs all of its separators, and one that fills in only
+`from` is a zone with no exits. Other columns are ignored.
 
 It exits with 1 for a mistake in the table, 2 for a wrong option or a file that can't be read, and 3
 if the output couldn't be written.
 
-A few hundred zones take a moment. A grid of 100,000 takes about 4 seconds, and 20,000 tangled zones
-on one floor about 30.
+A few hundred zones take a moment, and a grid or a road of 100,000 about 2 seconds. Thousands of
+contradictions cost far more. With exits that lead anywhere at all on one floor, 4,000 zones take
+about 20 seconds and 8,000 about 45. Each contradiction's whole loop is kept in memory, so a road of
+16,000 zones that all have an impossible exit to its first takes several gigabytes.
 
 ## How sure it is
 The proofs start from the zones and exits that were read. They stop at the cells, lines, pairs of
@@ -44,13 +47,13 @@ finishes, or that a check never raises a false alarm.
 - A zone is found to have no way back exactly when no chain of exits leads from it to the start, and
   no way in exactly when none leads to it from the start. The two lists for the findings have those
   zones' names and no others. Putting them under their headings, and the shading, are only tested.
-- No map at all could draw every exit of a loop that's given as a contradiction.
 
 **Checked on every run,** before anything is written. If a check fails, the command stops with exit
 code 101. It's proved that no atlas skips these checks, and that one which passes keeps these rules.
 - No two zones share a cell.
 - The cells at the ends of every corridor and stair lie in its stated direction.
 - No two corridors use the same side or corner of a zone.
+- No map at all could draw every exit of a loop that's given as a contradiction.
 - No portal is needless. However the zones were moved, it couldn't join the corridors and stairs.
 - No corridor's line, straight or bent, comes within 3 pixels of a zone other than its own two.
 
@@ -66,6 +69,8 @@ These are checked too, but nothing proves that their checks mean what's said her
 - The SVG. Scripts read it back, for worlds with chosen starts and with zones that have no exits. They
   check that each exit is there once, that boxes don't overlap, that corridors point the right way and
   miss other zones, and that arrowheads and shade are just where the table calls for them.
+- That corridors don't hide each other. In the scripts' worlds no two share a track, and in the small
+  ones at least half of each is in view. Two that cross at a shallow angle can have a long bridge.
 - That arrowheads, shade and the zones' colors can be seen. test/rendered.py has Chromium paint some
   atlases and looks at the pixels. It's skipped if Chromium isn't installed.
 - The wording of the findings. Scripts hold every entry to the table, including the zones, directions
