@@ -1,5 +1,4 @@
 // The zones and exits of a game, as read from the staff's table.
-import arrays
 import csv
 import unicode
 import ./compass { Axis, Direction }
@@ -51,7 +50,7 @@ pub fn read_table(text: Str) -> World {
 fn read_rows(text: Str) -> World {
   var rows = csv.reader(text, separator_of(text))
   headings = read_headings(edit rows)
-  places = arrays.map(columns, column => place_of(column, headings, rows.line))
+  places = columns.map(column => place_of(column, headings, rows.line))
 
   var zones = Map<Text, Zone>(), exits = Map<Exit, Int>()
   while rows.next() {
@@ -61,7 +60,8 @@ fn read_rows(text: Str) -> World {
       fail csv.ParseError { line: rows.line, kind: :wrong_cell_count }
     }
 
-    [from_name, word, to_name] = arrays.map(places, place => unicode.trim(rows.row[place]))
+    cells = places.map(place => unicode.trim(rows.row[place]))
+    (from_name, word, to_name) = (cells[0], cells[1], cells[2])
     is_exit = not word.is_empty() or not to_name.is_empty()
     if from_name.is_empty() and not is_exit { continue }
 
