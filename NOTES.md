@@ -1,25 +1,9 @@
 # Notes
 
 ## Open questions
-The spec is a short brief. These are the readings that the program follows.
-
-- **What does the table look like?** It's taken to be CSV with the columns `from`, `direction` and
-  `to`, and one exit in each row.
-- **Does "northeast" mean exactly 45 degrees?** It's taken to mean some rows north and some columns
-  east. Holding it to 45 degrees would turn many more exits into portals. So a stretched diagonal can
-  be shallow, but it always runs from corner to corner.
-- **Do stairs line up between floors?** They don't have to, and a stair may pass several floors, just
-  as a corridor may pass several cells.
-- **No way back to where?** To one starting zone, which is the table's first unless the user names
-  another.
-- **What about exits such as "in" or "teleport"?** They're refused, since they have no direction to
-  draw and no contradiction to name.
-- **Is a bare "Cave", with no separators, a zone?** It's refused. If it were accepted, a row that was
-  cut short or typed with the wrong separator would quietly become a zone, and its exit would be lost.
 - **Are names that only look alike one zone?** They're two, as with a doubled space, an invisible
   character or another encoding of an accent. That can show a trap that the game doesn't have. They
   could be merged or refused instead.
-- **How large can a world be?** No limit is set. README.md says which worlds are slow.
 
 ## Rules that must always hold
 1. No two zones share a cell.
@@ -32,6 +16,16 @@ The spec is a short brief. These are the readings that the program follows.
 7. No two corridors use the same side or corner of a zone.
 
 ## Other rules
+- The table is CSV with the columns `from`, `direction` and `to`, and one exit in each row.
+- A bare "Cave", with no separators, is refused. Otherwise a row that was cut short or typed with the
+  wrong separator would quietly become a zone, and its exit would be lost.
+- Exits such as "in" or "teleport" are refused, since they have no direction to draw and no
+  contradiction to name.
+- A diagonal needn't be at 45 degrees: "northeast" means some rows north and some columns east. A
+  stretched one can be shallow, but it always runs from corner to corner.
+- Stairs needn't line up between floors, and a stair may pass several floors.
+- There's one starting zone, which is the table's first unless the user names another.
+- No limit is set on a world's size. README.md says which worlds are slow.
 - Names are compared exactly, after trimming, so "Harbor" and "harbor" are two zones. An empty name,
   or one with a control character, is refused.
 - A row that repeats an earlier one is the same exit, and is known by the earlier line.
