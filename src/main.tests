@@ -77,3 +77,23 @@ test "an old atlas is replaced whole or not at all" with scenarios {
     check_all_or_nothing("town.csv -o town.svg")
   })
 }
+
+test "a pasted mark doesn't turn a finding backward" with scenarios {
+  with_tool(() => {
+    pasted = "from,direction,to\nGate,north,Harbor\nHarbor,south,Gate\n\u{202e}Mill,east,Harbor\n"
+    expect run_command("- --report", input: pasted) == CommandResult {
+      stdout: """
+        3 zones, 3 exits, 1 floor, 0 portals
+
+        One-way passages
+          Mill east to Harbor (line 4)
+
+        No way in from Gate
+          Mill
+
+        """,
+    }
+
+    expect run_command("-", input: pasted).stdout.contains(">Mill east to Harbor (line 4)<")
+  })
+}
