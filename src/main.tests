@@ -1,4 +1,5 @@
 // These tests run the real main on a simulated machine.
+import unicode
 import server/scenarios { CommandResult, check_all_or_nothing, read_file, run_command, write_file }
 
 const town = "from,direction,to\nGate,north,Harbor\nHarbor,south,Gate\nGate,down,Mines\n"
@@ -95,5 +96,38 @@ test "a pasted mark doesn't turn a finding backward" with scenarios {
     }
 
     expect run_command("-", input: pasted).stdout.contains(">Mill east to Harbor (line 4)<")
+  })
+}
+
+// By Unicode's own list, and not the program's.
+fn direction_marks() -> List<Char> {
+  ranges = unicode.property_ranges("Bidi_Control") else panic("that's a property")
+  var marks = List<Char>()
+  for range in ranges.chunks(2) {
+    for code in range[0]..=range[1] { marks.push(Char.of(u32(code)) else panic("it's listed")) }
+  }
+
+  marks
+}
+
+// Puts the mark at both ends, and between every two characters.
+fn riddled(text: Str, mark: Char) -> Text {
+  "{mark}" + text.char_list().map(c => "{c}{mark}").join("")
+}
+
+test "no mark that steers text changes what's written, wherever it's pasted" with scenarios {
+  with_tool(() => {
+    // These give every section of the findings.
+    rows = "Gate,n,Old Mill\nGate,n,Pier\nOld Mill,n,Gate\nGate,down,Mines\nCave,,\n,,".lines()
+    options = each("", "--report")
+    plain =
+      run_command("- {options} --start 'Old Mill'", input: "from,direction,to\n{rows.join("\n")}")
+    expect plain.exit_code == 0
+
+    for mark in direction_marks() {
+      pasted = "from,direction,to\n{rows.map(row => riddled(row, mark)).join("\n")}"
+      expect run_command("- {options} --start '{riddled("Old Mill", mark)}'", input: pasted)
+        == plain
+    }
   })
 }
