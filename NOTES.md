@@ -28,6 +28,7 @@
 - No limit is set on a world's size. README.md says which worlds are slow.
 - Names are compared exactly, after trimming, so "Harbor" and "harbor" are two zones. An empty name,
   or one with a control character, is refused.
+- Marks that steer the direction of text are dropped from `from`, `direction`, `to` and `--start`.
 - A row that repeats an earlier one is the same exit, and is known by the earlier line.
 - A passage is two-way only if an exit comes straight back in the opposite direction. North from A to
   B and east from B to A are two one-way passages, and one of them is a portal.

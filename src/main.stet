@@ -5,6 +5,7 @@ import system
 import ./atlas
 import ./report
 import ./svg
+import ./tidy
 import ./world
 
 // Draws a game's zone map from a table of its exits.
@@ -40,7 +41,8 @@ fn read_world(bytes: [u8]) -> world.World {
 }
 
 fn find_start(game: world.World, start: Text?) -> world.Zone {
-  name = start else return 0
+  typed = start else return 0
+  name = tidy.text(typed)
   game.find(name)
     else fail Failure { trouble: :bad_request, message: "no zone is named \"{name}\"" }
 }

@@ -2,6 +2,7 @@
 import csv
 import unicode
 import ./compass { Axis, Direction }
+import ./tidy
 
 // A zone's position in `World.names`.
 pub type Zone = Size
@@ -60,7 +61,7 @@ fn read_rows(text: Str) -> World {
       fail csv.ParseError { line: rows.line, kind: :wrong_cell_count }
     }
 
-    cells = places.map(place => unicode.trim(rows.row[place]))
+    cells = places.map(place => tidy.text(rows.row[place]))
     (from_name, word, to_name) = (cells[0], cells[1], cells[2])
     is_exit = not word.is_empty() or not to_name.is_empty()
     if from_name.is_empty() and not is_exit { continue }
