@@ -131,3 +131,88 @@ test "no mark that steers text changes what's written, wherever it's pasted" wit
     }
   })
 }
+
+fn report_on(rows: Str, options: Str = "") -> CommandResult {
+  run_command("- --report {options}", input: "from,direction,to\n{rows}")
+}
+
+test "a difference that can't be seen makes no trap" with scenarios {
+  with_tool(() => {
+    (name, look_alike) = each(
+      ("Fish Market", "Fish  Market"),
+      ("Fish Market", "Fish\u{a0}Market"),
+      ("Fish Market", "Fish \u{200b}Market"),
+      ("Caf\u{e9}", "Cafe\u{301}"),
+    )
+    expect report_on("Gate,north,{name}\n{look_alike},south,Gate\n")
+      == CommandResult { stdout: "2 zones, 2 exits, 1 floor, 0 portals\n" }
+  })
+}
+
+test "invisible characters go before spaces are joined and accents composed" with scenarios {
+  with_tool(() => {
+    rows = """
+      Gate,east,Cafe\u{301}
+      Caf\u{e9},west\u{200b},Gate
+      Cafe\u{ad}\u{301},down,Old\u{a0}Cellar
+      Old \u{200b} Cellar,up,Caf\u{e9} \u{200e}
+      """
+    expect report_on(rows) == CommandResult {
+      stdout: """
+        3 zones, 4 exits, 2 floors, 0 portals
+
+        Stairs
+          S1: Caf\u{e9} down to Old Cellar (line 4) and back (line 5). Ground floor to floor -1.
+
+        """,
+    }
+  })
+}
+
+test "the start is found by its tidied name" with scenarios {
+  with_tool(() => {
+    expect report_on("Gate,north,Caf\u{e9} Row\n", "--start ' Cafe\u{301}\u{a0} Row\u{200b}'")
+      == CommandResult {
+        stdout: """
+          2 zones, 1 exit, 1 floor, 0 portals
+
+          One-way passages
+            Gate north to Caf\u{e9} Row (line 2)
+
+          No way in from Caf\u{e9} Row
+            Gate
+
+          """,
+      }
+  })
+}
+
+test "cells are empty, and rows repeat, by their tidied text" with scenarios {
+  with_tool(() => {
+    rows = """
+      \u{200b},,
+      Gate,north,Old\u{3000}Mill
+      Gate\u{2060},n,Old Mill
+      Cave,\u{200b},\u{feff}
+      """
+    expect report_on(rows) == CommandResult {
+      stdout: """
+        3 zones, 1 exit, 1 floor, 0 portals
+
+        One-way passages
+          Gate north to Old Mill (line 3)
+
+        No way back to Gate
+          Old Mill
+          Cave
+
+        No way in from Gate
+          Cave
+
+        """,
+    }
+
+    expect report_on("Gate,north,\u{200b}\u{a0}\u{202c}\n")
+      == refused(1, "line 2: a zone's name is missing")
+  })
+}
