@@ -256,6 +256,11 @@ def check_layers(picture):
     assert order == sorted(order)
 
 
+def write_table(rows):
+    with open("world.csv", "w", newline="", encoding="utf-8") as file:
+        csv.writer(file).writerows([("from", "direction", "to"), *rows])
+
+
 def run(*options):
     command = [os.environ["PROGRAM"], "world.csv", *options]
     return subprocess.run(command, check=True, timeout=120, stdout=subprocess.PIPE).stdout.decode()
@@ -263,8 +268,7 @@ def run(*options):
 
 def draw_and_check(rows, start=None):
     """Runs the built program on these (from, direction, to) rows, and returns its Picture."""
-    with open("world.csv", "w", newline="", encoding="utf-8") as file:
-        csv.writer(file).writerows([("from", "direction", "to"), *rows])
+    write_table(rows)
     options = ["--start", start] if start else []
     run(*options, "-o", "world.svg")
 
