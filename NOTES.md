@@ -1,9 +1,10 @@
 # Notes
 
 ## Open questions
-- **Are names that only look alike one zone?** They're two, as with a doubled space, an invisible
-  character or another encoding of an accent. That can show a trap that the game doesn't have. They
-  could be merged or refused instead.
+- **Is a line with nothing but spaces or invisible characters a blank line?** An empty line is
+  skipped, but this one is refused with its number, as a row that lacks its separators.
+- **Is a tab inside a direction or `--start` a space?** The rule refuses one "in a name". So
+  `--start` with a tab inside finds no zone, while "north", a tab and "east" is read as northeast.
 
 ## Rules that must always hold
 1. No two zones share a cell.
@@ -14,6 +15,9 @@
 5. No corridor runs through a zone, where it would seem to stop.
 6. A zone is marked "no way back" exactly when no chain of exits leads from it to the start.
 7. No two corridors use the same side or corner of a zone.
+8. A table gives exactly the same picture and report as that table with its cells already tidied, by
+   the rule in README.md. Tidying changes nothing for a table that needs none.
+9. Names that differ after tidying are never one zone.
 
 ## Other rules
 - The table is CSV with the columns `from`, `direction` and `to`, and one exit in each row.
@@ -26,10 +30,9 @@
 - Stairs needn't line up between floors, and a stair may pass several floors.
 - There's one starting zone, which is the table's first unless the user names another.
 - No limit is set on a world's size. README.md says which worlds are slow.
-- Names are compared exactly, after trimming, so "Harbor" and "harbor" are two zones. An empty name,
-  or one with a control character, is refused.
-- Marks that steer the direction of text are dropped from `from`, `direction`, `to` and `--start`.
-- A row that repeats an earlier one is the same exit, and is known by the earlier line.
+- An exit with an empty name at either end is refused.
+- A row that repeats an earlier one, once both are tidied, is the same exit, and is known by the
+  earlier line.
 - A passage is two-way only if an exit comes straight back in the opposite direction. North from A to
   B and east from B to A are two one-way passages, and one of them is a portal.
 - An exit that leads back to its own zone is a contradiction.

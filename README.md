@@ -27,6 +27,20 @@ Each row is one exit, so a two-way passage takes two. A direction is one of the 
 up or down, in full or as initials. Every row needs all of its separators, and one that fills in only
 `from` is a zone with no exits. Other columns are ignored.
 
+Each row's `from`, `direction` and `to`, and the value of `--start`, are tidied in this order:
+1. These invisible characters are dropped: U+00AD, U+061C, U+200B, U+200E, U+200F, U+202A to U+202E,
+   U+2060, U+2066 to U+2069, and U+FEFF.
+2. White space is trimmed from the ends. A name that still has a control character, a tab included, is
+   refused.
+3. Each run of white space, of any kind, becomes one plain space.
+4. The text is put in Unicode's composed form, NFC.
+
+Names that are then equal are one zone, with no warning, and the picture and the report show the
+tidied name. A cell that's left empty counts as empty. Every other difference makes two zones, even
+if they look alike: capitals, an accent against none, a space against none, a letter from another
+alphabet, and the joiners U+200C and U+200D, which some languages need. Headings, other columns and
+`--title` aren't tidied.
+
 It exits with 1 for a mistake in the table, 2 for a wrong option or a file that can't be read, and 3
 if the output couldn't be written.
 
@@ -66,6 +80,8 @@ These are checked too, but nothing proves that their checks mean what's said her
 
 **Only tested**
 - Reading the table, and that `--out` is replaced whole and never over the table.
+- Tidying. Generated tables with disguised cells give the same picture and report as plain ones, and
+  test/look_alikes.py holds the rule against Python's Unicode tables, a character at a time.
 - The SVG. Scripts read it back, for worlds with chosen starts and with zones that have no exits. They
   check that each exit is there once, that boxes don't overlap, that corridors point the right way and
   miss other zones, and that arrowheads and shade are just where the table calls for them.

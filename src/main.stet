@@ -42,7 +42,7 @@ fn read_world(bytes: [u8]) -> world.World {
 
 fn find_start(game: world.World, start: Text?) -> world.Zone {
   typed = start else return 0
-  name = tidy.text(typed)
+  name = tidy.name(typed)
   game.find(name)
     else fail Failure { trouble: :bad_request, message: "no zone is named \"{name}\"" }
 }

@@ -216,3 +216,30 @@ test "cells are empty, and rows repeat, by their tidied text" with scenarios {
       == refused(1, "line 2: a zone's name is missing")
   })
 }
+
+test "every other difference makes two zones" with scenarios {
+  with_tool(() => {
+    others = ["old mill", "OldMill", "Old\u{200c}Mill", "\u{d6}ld Mill", "\u{41e}ld Mill"]
+    listed = others.map(name => "  {name}\n").join("")
+    expect report_on("Old Mill,,\n" + others.map(name => "{name},,\n").join("")) == CommandResult {
+      stdout: "6 zones, 0 exits, 1 floor, 0 portals\n"
+        + "\nNo way back to Old Mill\n{listed}\nNo way in from Old Mill\n{listed}",
+    }
+  })
+}
+
+test "a tab inside a name isn't taken for a space" with scenarios {
+  with_tool(() => {
+    expect report_on("Gate,north,Old\tMill\n")
+      == refused(1, "line 2: a zone's name has a line break or another control character")
+    expect report_on("Gate,north,Old Mill\n", "--start 'Old\tMill'")
+      == refused(2, "no zone is named \"Old\tMill\"")
+  })
+}
+
+test "the title isn't tidied" with scenarios {
+  with_tool(() => {
+    title = " Cafe\u{301}  Row\u{200b}"
+    expect run_command("town.csv --title '{title}'").stdout.contains("<title>{title}</title>")
+  })
+}

@@ -1,6 +1,5 @@
 // The zones and exits of a game, as read from the staff's table.
 import csv
-import unicode
 import ./compass { Axis, Direction }
 import ./tidy
 
@@ -61,8 +60,9 @@ fn read_rows(text: Str) -> World {
       fail csv.ParseError { line: rows.line, kind: :wrong_cell_count }
     }
 
-    cells = places.map(place => tidy.text(rows.row[place]))
-    (from_name, word, to_name) = (cells[0], cells[1], cells[2])
+    from_name = tidy.name(rows.row[places[0]])
+    word = tidy.text(rows.row[places[1]])
+    to_name = tidy.name(rows.row[places[2]])
     is_exit = not word.is_empty() or not to_name.is_empty()
     if from_name.is_empty() and not is_exit { continue }
 
@@ -110,7 +110,7 @@ fn zone_named(edit zones: Map<Text, Zone>, name: Str, line: Int) -> Zone {
   }
 
   if name.is_empty() { fail bad_line(line, "a zone's name is missing") }
-  if name.chars.any(c => unicode.category(c).label == "Cc") {
+  if tidy.has_control(name) {
     fail bad_line(line, "a zone's name has a line break or another control character")
   }
 

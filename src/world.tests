@@ -1,3 +1,5 @@
+import unicode
+
 fn refusal(text: Str) -> Text {
   _ = read_table(text) catch e { return e.message }
   "accepted"
@@ -73,6 +75,34 @@ test "a mistake is refused with its line" {
   expect refusal("{header}A,n,B\nA,n,\"B") == "line 3: a quote isn't closed"
   expect refusal("{header}A,n,\"B\nC\"")
     == "line 2: a zone's name has a line break or another control character"
+}
+
+test "just the control characters are refused inside a name" {
+  // The last control character is U+009F.
+  c = Char.of(u32(each(0..0x100))) else panic("that's a character")
+  name = "\"A {c} B\"".replace(" \" ", " \"\" ")
+  expected = if unicode.category(c).label == "Cc" {
+    "line 2: a zone's name has a line break or another control character"
+  } else {
+    "accepted"
+  }
+
+  expect refusal("from,direction,to\n" + each("{name},n,C", "C,n,{name}")) == expected
+}
+
+test "a tab or a line break is trimmed from a name, even behind an invisible character" {
+  expect read_table("from,direction,to\n\u{200b}\tA,n,\"B\r\n\u{ad}\"").names == ["A", "B"]
+}
+
+test "any white space in a direction is a space" {
+  world = read_table("from,direction,to\nA,north{each("\t", "\u{a0}", " \u{2003}")}east,B")
+  expect world.exits.keys() == [Exit { from: 0, direction: :northeast, to: 1 }]
+}
+
+test "headings aren't tidied, and a row that looks blank still needs its separators" {
+  expect refusal("from,direction,to\u{200b}\nA,n,B") == "the first row has no column named \"to\""
+  expect refusal("from,direction,to\nA,n,B\n" + each(" ", "\u{200b}"))
+    == "line 3: a row has a different number of cells than the header"
 }
 
 test "a damaged table is read or refused" (position: u16, new_char: Char?) {
