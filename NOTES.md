@@ -1,10 +1,7 @@
 # Notes
 
 ## Open questions
-- **Is a line with nothing but spaces or invisible characters a blank line?** An empty line is
-  skipped, but this one is refused with its number, as a row that lacks its separators.
-- **Is a tab inside a direction or `--start` a space?** The rule refuses one "in a name". So
-  `--start` with a tab inside finds no zone, while "north", a tab and "east" is read as northeast.
+None.
 
 ## Rules that must always hold
 1. No two zones share a cell.
@@ -18,11 +15,19 @@
 8. A table gives exactly the same picture and report as that table with its cells already tidied, by
    the rule in README.md. Tidying changes nothing for a table that needs none.
 9. Names that differ after tidying are never one zone.
+10. A player can walk a route as written without entering an avoided zone, and no such route is
+    shorter. "No route" is said only when there's none.
+11. Asking for a route changes neither the map's layout, nor its portals, nor its other findings.
+12. With no route asked for, the picture and the report have no trace of routes, even in the legend.
 
 ## Other rules
 - The table is CSV with the columns `from`, `direction` and `to`, and one exit in each row.
 - A bare "Cave", with no separators, is refused. Otherwise a row that was cut short or typed with the
   wrong separator would quietly become a zone, and its exit would be lost.
+- A line that's empty once tidied is skipped, also above the headings, and still counts in line
+  numbers. A line with a pair of quotes isn't empty, and nor is one of commas above the headings.
+- A tab inside a direction is a space, so "north", a tab and "east" is northeast. A tab inside
+  `--start`, `--from`, `--to` or `--avoid` finds no zone.
 - Exits such as "in" or "teleport" are refused, since they have no direction to draw and no
   contradiction to name.
 - A diagonal needn't be at 45 degrees: "northeast" means some rows north and some columns east. A
@@ -51,6 +56,13 @@
 - The table's first zone is on the ground floor, as is the first zone of any part that no exit joins
   to it. Parts of a floor that no corridor joins are set side by side, and their places mean nothing.
 - Portals and stairs count as ways in and ways back.
+- Of equally short routes, the one with the earlier line at the first step where they differ is given.
+- A step's notes go by the whole table, whatever is avoided. "Point of no return" goes by the starting
+  zone, and not by the route's ends.
+- If avoiding zones leaves no route, every exit into one that the player can still get to is blamed,
+  even if opening that zone wouldn't help. If there's no route anyway, what's avoided is ignored.
+- A route's heading counts as the summary does, as in "1,200 steps". Step numbers have no commas.
+- In the picture, both marks of a stair or portal stand out if it's on the route or to blame.
 - The same table and options always give the same picture.
 - `--out` is replaced whole or not at all, and is refused if it names the table or an exact copy
   of it, since a table that comes through a pipe can't be told from a copy.
