@@ -25,7 +25,7 @@ input.
 
 Each row is one exit, so a two-way passage takes two. A direction is one of the eight compass points,
 up or down, in full or as initials. Every row needs all of its separators, and one that fills in only
-`from` is a zone with no exits. Other columns are ignored.
+`from` is a zone with no exits. Other columns are ignored, and so is a line that's empty once tidied.
 
 Each row's `from`, `direction` and `to`, and the value of `--start`, are tidied in this order:
 1. These invisible characters are dropped: U+00AD, U+061C, U+200B, U+200E, U+200F, U+202A to U+202E,

@@ -12,6 +12,9 @@ pub fn name(typed: Str) -> Text {
   if has_control(trimmed) { trimmed } else { normalized(trimmed) }
 }
 
+// Whether tidying would leave nothing.
+pub fn is_blank(typed: Str) -> Bool { typed.chars.all(c => c.is_space() or is_dropped(c)) }
+
 // Unicode's category Cc. Looking each character up would slow the reading of a large table.
 pub fn has_control(typed: Str) -> Bool {
   typed.chars.any(c => c is '\u{0}'..='\u{1f}' | '\u{7f}'..='\u{9f}')

@@ -44,7 +44,20 @@ const separators: [csv.Separator; 4] = [',', ';', '\t', '|']
 
 // Reads CSV that has the columns from, direction and to. A row with only `from` declares a zone.
 pub fn read_table(text: Str) -> World {
-  read_rows(text) catch csv.ParseError(e) { fail bad_line(e.line, "{e.kind.message()}") }
+  read_rows(with_blank_lines_emptied(text)) catch csv.ParseError(e) {
+    fail bad_line(e.line, "{e.kind.message()}")
+  }
+}
+
+// The reader skips an empty line, and still counts it. A line inside quotes is part of a cell.
+fn with_blank_lines_emptied(text: Str) -> Text {
+  var lines = List<Str>(), quotes = 0
+  for line in text.split('\n') {
+    lines.push(if quotes % 2 == 0 and tidy.is_blank(line) { "" } else { line })
+    quotes += line.count("\"")
+  }
+
+  lines.join("\n")
 }
 
 fn read_rows(text: Str) -> World {

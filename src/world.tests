@@ -99,10 +99,25 @@ test "any white space in a direction is a space" {
   expect world.exits.keys() == [Exit { from: 0, direction: :northeast, to: 1 }]
 }
 
-test "headings aren't tidied, and a row that looks blank still needs its separators" {
+test "headings aren't tidied" {
   expect refusal("from,direction,to\u{200b}\nA,n,B") == "the first row has no column named \"to\""
-  expect refusal("from,direction,to\nA,n,B\n" + each(" ", "\u{200b}"))
+}
+
+test "a line that's empty once tidied is skipped, and still counts" {
+  blank = each("", " ", "\u{200b}", "\t", "\t\t\t", " \r ", "\u{feff}\u{a0}\u{202e}\u{3000}")
+  lines = [blank, "from,direction,to", blank, "A,n,\"B\"", blank, blank, "B,s,A", blank]
+  text = lines.join(each("\n", "\r\n")).replace(",", each(Separator.all).text)
+  expect read_table(text).names == ["A", "B"] and read_table(text).exits.values() == [4, 7]
+}
+
+test "a line with anything else in it isn't blank" {
+  expect refusal("from,direction,to\n \n" + each("\"\"", "\" \"", " , ", "\u{200d}"))
     == "line 3: a row has a different number of cells than the header"
+  expect refusal(",,\nfrom,direction,to\nA,n,B") == "the first row has no column named \"from\""
+}
+
+test "a blank line inside quotes stays in its cell" {
+  expect refusal("from,direction,to,\"to\n\u{a0}\n\"\n \nA,n,B,C") == "accepted"
 }
 
 test "a damaged table is read or refused" (position: u16, new_char: Char?) {
