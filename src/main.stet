@@ -3,6 +3,8 @@ import cli
 import io
 import system
 import ./atlas
+import ./directions
+import ./journey { Journey, Request }
 import ./report
 import ./svg
 import ./tidy
@@ -12,13 +14,20 @@ import ./world
 data Options {
   table: cli.FileOrDash,  // CSV with the columns from, direction and to, or - for standard input
   start: Text?,  // the zone that players should be able to get back to (default: the first)
+  from: Text?,  // give a route from this zone (default with --to: the start)
+  to: Text?,  // give a route to this zone (default with --from: the start)
   out: cli.File?,  // save to this file instead of printing
   title: Text = "World map",  // the atlas's heading
-  report: Bool,  // write the findings as text instead of drawing the atlas
+  report: Bool,  // write the findings, or just the route, as text instead of drawing the atlas
 }
 
 Options is cli.Cli {
-  table as "TABLE", start as "--start ZONE", out as "-o --out", title as "--title TEXT"
+  table as "TABLE",
+  start as "--start ZONE",
+  from as "--from ZONE",
+  to as "--to ZONE",
+  out as "-o --out",
+  title as "--title TEXT"
 }
 
 table Trouble | exit_code: u8 {
@@ -40,11 +49,23 @@ fn read_world(bytes: [u8]) -> world.World {
   world.read_table(text) catch e { fail Failure { trouble: :bad_table, message: e.message } }
 }
 
-fn find_start(game: world.World, start: Text?) -> world.Zone {
-  typed = start else return 0
+fn find_zone(game: world.World, typed: Str) -> world.Zone {
   name = tidy.name(typed)
   game.find(name)
     else fail Failure { trouble: :bad_request, message: "no zone is named \"{name}\"" }
+}
+
+fn find_zone_or(game: world.World, typed: Text?, otherwise: world.Zone) -> world.Zone {
+  if typed is some(name) { find_zone(game, name) } else { otherwise }
+}
+
+// Returns none if no route is asked for.
+fn read_request(options: Options, game: world.World, start: world.Zone) -> Request? {
+  if options.from is none and options.to is none { return none }
+  Request {
+    from: find_zone_or(game, options.from, start),
+    to: find_zone_or(game, options.to, start),
+  }
 }
 
 // A table that comes through a pipe has no name to compare, so it's known by its bytes too.
@@ -65,12 +86,18 @@ fn refuse_to_replace_table(options: Options, bytes: [u8]) {
   }
 }
 
+fn as_text(map: atlas.Atlas, trip: Journey?) -> Text {
+  if trip is some(asked) { directions.section(map, asked).as_text() } else { report.as_text(map) }
+}
+
 fn run(options: Options) {
   bytes = read_bytes(options.table)
   game = read_world(bytes)
   refuse_to_replace_table(options, bytes)
-  map = atlas.build(game, find_start(game, options.start))
-  output = if options.report { report.as_text(map) } else { svg.draw(map, options.title) }
+  start = find_zone_or(game, options.start, 0)
+  trip = read_request(options, game, start).map(request => journey.plan(game, request))
+  map = atlas.build(game, start)
+  output = if options.report { as_text(map, trip) } else { svg.draw(map, options.title) }
   io.save_or_print(options.out?.path(), add => add(output)) catch e {
     fail Failure { trouble: :lost_output, message: "the output wasn't written: {e}" }
   }

@@ -243,3 +243,27 @@ test "the title isn't tidied" with scenarios {
     expect run_command("town.csv --title '{title}'").stdout.contains("<title>{title}</title>")
   })
 }
+
+test "an end of the route that isn't given is the starting zone" with scenarios {
+  with_tool(() => {
+    there = "Route from Gate to Harbor, 1 step\n  1. Gate north to Harbor (line 2)\n"
+    options =
+      each("--to Harbor", "--from Gate --start Harbor", "--from Gate --to Harbor --start Mines")
+    expect run_command("town.csv --report {options}") == CommandResult { stdout: there }
+  })
+}
+
+test "a route from a zone to itself has no steps" with scenarios {
+  with_tool(() => {
+    expect report_on("Gate,north,Harbor\nCave,,\n", "--from Cave --to Cave")
+      == CommandResult { stdout: "Route from Cave to Cave, 0 steps\n" }
+  })
+}
+
+test "a route's zones have to be in the table" with scenarios {
+  with_tool(() => {
+    name = each("Moon", "gate", "", "Old\tMill")
+    expect report_on("Gate,north,Old Mill\n", "{each("--from", "--to")} '{name}'")
+      == refused(2, "no zone is named \"{name}\"")
+  })
+}

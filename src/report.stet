@@ -8,6 +8,12 @@ import ./world { Exit, World, Zone }
 
 pub data Section { title: Text, entries: List<Text> }
 
+pub fn Section.as_text(self) -> Text {
+  var text = "{@title}\n"
+  for entry in @entries { text.add("  {entry}\n") }
+  text
+}
+
 pub fn summary(atlas: Atlas) -> Text {
   counts = [
     atlas.world.names.size.with_noun("zone", "zones"),
@@ -36,11 +42,7 @@ pub fn sections(atlas: Atlas) -> List<Section> {
 
 pub fn as_text(atlas: Atlas) -> Text {
   var text = "{summary(atlas)}\n"
-  for section in sections(atlas) {
-    text.add("\n{section.title}\n")
-    for entry in section.entries { text.add("  {entry}\n") }
-  }
-
+  for section in sections(atlas) { text.add("\n{section.as_text()}") }
   text
 }
 
