@@ -1,8 +1,10 @@
 // A journey, in words that staff can pass on to a player.
 import ./atlas { Atlas }
+import ./compass { Direction }
 import ./journey { Journey }
+import ./marks
 import ./report { Section }
-import ./world { Exit }
+import ./world { Exit, Zone }
 
 pub fn section(atlas: Atlas, trip: Journey) -> Section {
   names = atlas.world.names
@@ -17,5 +19,25 @@ pub fn section(atlas: Atlas, trip: Journey) -> Section {
 }
 
 fn step_entries(atlas: Atlas, steps: [Exit]) -> List<Text> {
-  List.filled_by(steps.size, at => "{at + 1}. {report.exit_words(atlas, steps[at])}")
+  labels = marks.labels(atlas)
+  var exits_that_way = Map<(Zone, Direction), Int>()
+  for exit, _ in atlas.world.exits { exits_that_way.increment((exit.from, exit.direction)) }
+
+  var entries = List<Text>()
+  for index, step in steps {
+    var entry = "{index + 1}. {report.exit_words(atlas, step)}"
+    if labels.get(step) is some(label) { entry.add(", by {label}") }
+    if not atlas.world.exits.has(step.reversed()) { entry.add(", one way") }
+    if exits_that_way.get((step.from, step.direction)) != 1 {
+      entry.add(", not the only exit {step.direction.name}")
+    }
+
+    if atlas.reach.has_way_back[step.from] and not atlas.reach.has_way_back[step.to] {
+      entry.add(", point of no return")
+    }
+
+    entries.push(entry)
+  }
+
+  entries
 }

@@ -16,3 +16,29 @@ test "the heading counts the steps" {
   expect told("A n A", "A", "A") == "Route from A to A, 0 steps\n"
   expect told("A,,; B,,", "A", "B") == "No route from A to B\n"
 }
+
+fn first_step(rows: Str, from: Str, to: Str) -> Text { told(rows, from, to).lines()[1].trim() }
+
+test "a stair or a portal has its label from either end" {
+  expect first_step("A=u=B; B=u=C", "C", "B") == "1. C down to B (line 5), by S2"
+  expect first_step("A=n=B; A=n=C", "C", "A") == "1. C south to A (line 5), by P1"
+  expect first_step("A=n=B; A=u=B; B=u=C", "B", "C") == "1. B up to C (line 6), by S1"
+}
+
+test "a step is one way unless an exit comes straight back" {
+  expect first_step("A n B; B e A", "A", "B") == "1. A north to B (line 2), one way"
+}
+
+test "another exit that way may be a stair or a loop, but not a repeated row" {
+  expect first_step("A=d=B; A=d=C", "A", "B")
+    == "1. A down to B (line 2), by S1, not the only exit down"
+  expect first_step("A=n=B; A n A", "A", "B") == "1. A north to B (line 2), not the only exit north"
+  expect first_step("A=n=B; A n B; C n B", "A", "B") == "1. A north to B (line 2)"
+}
+
+test "the point of no return goes by the starting zone, and not by the route's ends" {
+  rows = "A n B; B n C; D e A"
+  expect first_step(rows, "A", "C") == "1. A north to B (line 2), one way, point of no return"
+  expect first_step(rows, "B", "C") == "1. B north to C (line 3), one way"
+  expect first_step(rows, "D", "A") == "1. D east to A (line 4), one way"
+}

@@ -267,3 +267,62 @@ test "a route's zones have to be in the table" with scenarios {
       == refused(2, "no zone is named \"{name}\"")
   })
 }
+
+test "a step's notes come in a fixed order" with scenarios {
+  with_tool(() => {
+    rows = """
+      Gate,north,Harbor
+      Harbor,south,Gate
+      Harbor,east,Mill
+      Mill,west,Harbor
+      Harbor,east,Reef
+      Reef,down,Pit
+      Pit,up,Reef
+      Pit,down,Abyss
+      """
+    expect report_on(rows, "--to Abyss") == CommandResult {
+      stdout: """
+        Route from Gate to Abyss, 4 steps
+          1. Gate north to Harbor (line 2)
+          2. Harbor east to Reef (line 6), by P1, one way, not the only exit east, point of no return
+          3. Reef down to Pit (line 7), by S1
+          4. Pit down to Abyss (line 9), by S2, one way
+
+        """,
+    }
+  })
+}
+
+test "of two short routes, the one that starts on the earlier line is given" with scenarios {
+  with_tool(() => {
+    rows = """
+      Gate,north,Harbor
+      Harbor,south,Gate
+      Mill,south,Farm
+      Mill,west,Harbor
+      Gate,northeast,Mill
+      Farm,west,Gate
+      Farm,south,Ford
+      Tower,south,Gate
+      Ford,west,Fen
+      Fen,north,Gate
+      """
+    expect report_on(rows, "--from Mill") == CommandResult {
+      stdout: """
+        Route from Mill to Gate, 2 steps
+          1. Mill south to Farm (line 4), one way
+          2. Farm west to Gate (line 7), one way
+
+        """,
+    }
+  })
+}
+
+test "a step's line counts the blank lines above it" with scenarios {
+  with_tool(() => {
+    spaced = " \nfrom,direction,to\n\nGate,north,Harbor\n \u{200b}\u{a0}\nHarbor,south,Gate\nHarbor,down,Pit\n"
+    expect run_command("- --report --start Pit --from Harbor", input: spaced) == CommandResult {
+      stdout: "Route from Harbor to Pit, 1 step\n  1. Harbor down to Pit (line 7), by S1, one way\n",
+    }
+  })
+}

@@ -37,6 +37,16 @@ pub fn pairs(atlas: Atlas) -> List<Pair> {
   found
 }
 
+// The label of each exit that's a stair or a portal.
+pub fn labels(atlas: Atlas) -> Map<Exit, Text> {
+  var found = Map<Exit, Text>()
+  for pair in pairs(atlas) {
+    for exit in atlas.passages[pair.passage].exits() { found[exit] = pair.label }
+  }
+
+  found
+}
+
 pub fn by_zone(atlas: Atlas) -> List<List<Mark>> {
   var marks = List.filled_by(atlas.cells.size, _ => List<Mark>())
   for pair in pairs(atlas) {
