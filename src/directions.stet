@@ -14,8 +14,15 @@ pub fn section(atlas: Atlas, trip: Journey) -> Section {
       title: "Route {ends}, {steps.size.with_noun("step", "steps")}",
       entries: step_entries(atlas, steps),
     }
-    :no_route => Section { title: "No route {ends}", entries: [] }
+    :cut_off(exits) => Section {
+      title: "No route {ends}",
+      entries: blame(atlas, "Cut off by", exits),
+    }
   }
+}
+
+fn blame(atlas: Atlas, cause: Str, exits: [Exit]) -> List<Text> {
+  exits.map(exit => "{cause}: {report.exit_words(atlas, exit)}")
 }
 
 fn step_entries(atlas: Atlas, steps: [Exit]) -> List<Text> {

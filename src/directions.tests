@@ -42,3 +42,12 @@ test "the point of no return goes by the starting zone, and not by the route's e
   expect first_step(rows, "B", "C") == "1. B north to C (line 3), one way"
   expect first_step(rows, "D", "A") == "1. D east to A (line 4), one way"
 }
+
+test "only an exit on the way to the player cuts them off, and there may be none" {
+  rows = "A d Pit; A n Trap; Trap=n=Far; Far e Pit; Pit d Deep; Isle e Pit; A e Other"
+  expect told(rows, "Far", "A")
+    == "No route from Far to A\n  Cut off by: A north to Trap (line 3)\n"
+  expect told(rows, "Pit", "A")
+    == "No route from Pit to A\n  Cut off by: A down to Pit (line 2)\n  Cut off by: A north to Trap (line 3)\n"
+  expect told(rows, "Isle", "A") == "No route from Isle to A\n"
+}

@@ -1,10 +1,12 @@
 // The answer to a player who asks how to get from one zone to another.
+import ./reach
 import ./shortest
 import ./world { Exit, World, Zone }
 
 pub data Request { from: Zone, to: Zone }
 
-pub type Answer = route(List<Exit>) | no_route
+// With no route, these are the exits to blame, in the order of their lines.
+pub type Answer = route(List<Exit>) | cut_off(List<Exit>)
 
 pub data Journey { request: Request, answer: Answer }
 
@@ -12,6 +14,15 @@ pub fn plan(world: World, request: Request) -> Journey {
   require request.from < world.names.size, request.to < world.names.size
 
   steps = shortest.walk(world, request.from, request.to)
-    else return Journey { request, answer: :no_route }
+    else return Journey { request, answer: :cut_off(cutting_off(world, request)) }
   Journey { request, answer: :route(steps) }
+}
+
+// The exits by which a player could have lost the way to the goal, and then come to where they are.
+fn cutting_off(world: World, request: Request) -> List<Exit> {
+  leads_to_goal = reach.around(world, request.to).has_way_back
+  leads_to_player = reach.around(world, request.from).has_way_back
+  world.exits.keys().filter(exit => {
+    leads_to_goal[exit.from] and not leads_to_goal[exit.to] and leads_to_player[exit.to]
+  })
 }

@@ -326,3 +326,29 @@ test "a step's line counts the blank lines above it" with scenarios {
     }
   })
 }
+
+const wreck = """
+  Gate,north,Pier
+  Pier,south,Gate
+  Gate,down,Pit
+  Pier,west,Riptide
+  Riptide,west,Isle
+  Isle,north,Wreck
+  Wreck,south,Isle
+  Cliff,east,Gate
+  Cliff,north,Isle
+  Wreck,down,Hold
+  """
+
+test "no route is an answer, which names the exits that cut the player off" with scenarios {
+  with_tool(() => {
+    expect report_on(wreck, "--from Wreck") == CommandResult {
+      stdout: """
+        No route from Wreck to Gate
+          Cut off by: Pier west to Riptide (line 5)
+          Cut off by: Cliff north to Isle (line 10)
+
+        """,
+    }
+  })
+}
