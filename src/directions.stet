@@ -14,6 +14,7 @@ pub fn section(atlas: Atlas, trip: Journey) -> Section {
       title: "Route {ends}, {steps.size.with_noun("step", "steps")}",
       entries: step_entries(atlas, steps),
     }
+    :blocked(exits) => Section { title: "No route {ends}", entries: blame(atlas, "Blocked", exits) }
     :cut_off(exits) => Section {
       title: "No route {ends}",
       entries: blame(atlas, "Cut off by", exits),

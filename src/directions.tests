@@ -3,11 +3,18 @@ import ./journey { Request }
 import ./samples { world_of }
 
 // The starting zone is the first.
-fn told(rows: Str, from: Str, to: Str) -> Text {
+fn told(rows: Str, from: Str, to: Str, avoided: List<Text> = []) -> Text {
   map = atlas.build(world_of(rows), 0)
-  zones = [from, to].map(name => map.world.find(name) else panic("it's in the rows"))
-  section(map, journey.plan(map.world, Request { from: zones[0], to: zones[1] })).as_text()
+  request = Request {
+    from: zone_in(map, from),
+    to: zone_in(map, to),
+    avoided: Set.of(avoided.map(name => zone_in(map, name))),
+  }
+
+  section(map, journey.plan(map.world, request)).as_text()
 }
+
+fn zone_in(map: Atlas, name: Str) -> Zone { map.world.find(name) else panic("it's in the rows") }
 
 test "the heading counts the steps" {
   expect told("A=n=B; B=e=C", "C", "A")
@@ -50,4 +57,20 @@ test "only an exit on the way to the player cuts them off, and there may be none
   expect told(rows, "Pit", "A")
     == "No route from Pit to A\n  Cut off by: A down to Pit (line 2)\n  Cut off by: A north to Trap (line 3)\n"
   expect told(rows, "Isle", "A") == "No route from Isle to A\n"
+}
+
+test "notes go by the whole table, whatever is avoided" {
+  expect told("A=n=B; A n C; C e Shut; Shut s A", "A", "C", ["B", "Shut"])
+    == "Route from A to C, 1 step\n  1. A north to C (line 4), by P1, one way, not the only exit north\n"
+}
+
+test "every exit in reach that leads into an avoided zone is blocked, and none beyond" {
+  rows = "A n Shut; Shut n Inner; Inner n B; A e Side; Side e Cellar; B w Shut; Side n Shut"
+  expect told(rows, "A", "B", ["Cellar", "Inner", "Shut"]) == """
+    No route from A to B
+      Blocked: A north to Shut (line 2)
+      Blocked: Side east to Cellar (line 6)
+      Blocked: Side north to Shut (line 8)
+
+    """
 }

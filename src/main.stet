@@ -16,6 +16,7 @@ data Options {
   start: Text?,  // the zone that players should be able to get back to (default: the first)
   from: Text?,  // give a route from this zone (default with --to: the start)
   to: Text?,  // give a route to this zone (default with --from: the start)
+  avoid: List<Text>,  // a closed zone that the route mustn't enter (may be repeated)
   out: cli.File?,  // save to this file instead of printing
   title: Text = "World map",  // the atlas's heading
   report: Bool,  // write the findings, or just the route, as text instead of drawing the atlas
@@ -26,6 +27,7 @@ Options is cli.Cli {
   start as "--start ZONE",
   from as "--from ZONE",
   to as "--to ZONE",
+  avoid as "--avoid ZONE",
   out as "-o --out",
   title as "--title TEXT"
 }
@@ -61,11 +63,22 @@ fn find_zone_or(game: world.World, typed: Text?, otherwise: world.Zone) -> world
 
 // Returns none if no route is asked for.
 fn read_request(options: Options, game: world.World, start: world.Zone) -> Request? {
-  if options.from is none and options.to is none { return none }
-  Request {
-    from: find_zone_or(game, options.from, start),
-    to: find_zone_or(game, options.to, start),
+  if options.from is none and options.to is none {
+    if options.avoid.is_empty() { return none }
+    fail Failure { trouble: :bad_request, message: "--avoid needs --from or --to" }
   }
+
+  from = find_zone_or(game, options.from, start)
+  to = find_zone_or(game, options.to, start)
+  avoided = Set.of(options.avoid.map(name => find_zone(game, name)))
+  for end in [from, to] {
+    if avoided.has(end) {
+      message = "\"{game.names[end]}\" is an end of the route, so it can't be avoided"
+      fail Failure { trouble: :bad_request, message }
+    }
+  }
+
+  Request { from, to, avoided }
 }
 
 // A table that comes through a pipe has no name to compare, so it's known by its bytes too.

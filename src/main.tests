@@ -263,8 +263,10 @@ test "a route from a zone to itself has no steps" with scenarios {
 test "a route's zones have to be in the table" with scenarios {
   with_tool(() => {
     name = each("Moon", "gate", "", "Old\tMill")
-    expect report_on("Gate,north,Old Mill\n", "{each("--from", "--to")} '{name}'")
-      == refused(2, "no zone is named \"{name}\"")
+    expect report_on(
+      "Gate,north,Old Mill\n",
+      "{each("--from", "--to", "--to Gate --avoid")} '{name}'",
+    ) == refused(2, "no zone is named \"{name}\"")
   })
 }
 
@@ -342,13 +344,66 @@ const wreck = """
 
 test "no route is an answer, which names the exits that cut the player off" with scenarios {
   with_tool(() => {
-    expect report_on(wreck, "--from Wreck") == CommandResult {
+    expect report_on(wreck, "--from Wreck {each("", "--avoid Riptide", "--avoid Hold")}")
+      == CommandResult {
+        stdout: """
+          No route from Wreck to Gate
+            Cut off by: Pier west to Riptide (line 5)
+            Cut off by: Cliff north to Isle (line 10)
+
+          """,
+      }
+  })
+}
+
+const river = """
+  Gate,east,Old Bridge
+  Old Bridge,west,Gate
+  Old Bridge,east,Keep
+  Keep,west,Old Bridge
+  Gate,south,Marsh
+  Marsh,north,Gate
+  Marsh,east,Ford
+  Ford,west,Marsh
+  Ford,north,Keep
+  Keep,south,Ford
+  """
+
+test "a route goes round an avoided zone, and its zones are found by their tidied names"
+    with scenarios {
+  with_tool(() => {
+    options = "--from ' Keep' --to 'Ga\u{200b}te' --avoid 'Old\u{a0} Bridge'"
+    expect report_on(river, options) == CommandResult {
       stdout: """
-        No route from Wreck to Gate
-          Cut off by: Pier west to Riptide (line 5)
-          Cut off by: Cliff north to Isle (line 10)
+        Route from Keep to Gate, 3 steps
+          1. Keep south to Ford (line 11)
+          2. Ford west to Marsh (line 9)
+          3. Marsh north to Gate (line 7)
 
         """,
     }
+  })
+}
+
+test "avoided zones can block every route" with scenarios {
+  with_tool(() => {
+    expect report_on(river, "--to Keep --avoid Ford --avoid 'Old Bridge'") == CommandResult {
+      stdout: """
+        No route from Gate to Keep
+          Blocked: Gate east to Old Bridge (line 2)
+          Blocked: Marsh east to Ford (line 8)
+
+        """,
+    }
+  })
+}
+
+test "--avoid needs a route, and can't name one of its ends" with scenarios {
+  with_tool(() => {
+    expect report_on(river, "--avoid Ford") == refused(2, "--avoid needs --from or --to")
+    end = each("Gate", "Keep")
+    expect report_on(river, "{each("--to", "--from")} Keep --avoid {end}")
+      == refused(2, "\"{end}\" is an end of the route, so it can't be avoided")
+    expect report_on(river, "--from Keep --to Ford --avoid Gate").exit_code == 0
   })
 }

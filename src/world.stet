@@ -37,6 +37,11 @@ pub fn World.line_of(self, exit: Exit) -> Int {
   @exits.get(exit) else panic("the exit is from the table")
 }
 
+// The same zones, but with no exit that leads into one of these.
+pub fn World.avoiding(self, avoided: Set<Zone>) -> World {
+  World { names: @names, exits: @exits.filter((exit, _) => not avoided.has(exit.to)) }
+}
+
 pub data BadTable { message: Text }
 
 const columns = ["from", "direction", "to"]
