@@ -110,7 +110,7 @@ fn run(options: Options) {
   start = find_zone_or(game, options.start, 0)
   trip = read_request(options, game, start).map(request => journey.plan(game, request))
   map = atlas.build(game, start)
-  output = if options.report { as_text(map, trip) } else { svg.draw(map, options.title) }
+  output = if options.report { as_text(map, trip) } else { svg.draw(map, options.title, trip) }
   io.save_or_print(options.out?.path(), add => add(output)) catch e {
     fail Failure { trouble: :lost_output, message: "the output wasn't written: {e}" }
   }

@@ -71,7 +71,7 @@ pub fn findings(sections: [Section], width: Int) -> Block {
 
   var drawn = List<Html>(), column = 0, filled = 0, baseline = 0, height = 0
   for index, entry in entries {
-    if filled >= lines_per_column { (column, filled, baseline) = (column + 1, 0, 0) }
+    if filled > 0 and filled >= lines_per_column { (column, filled, baseline) = (column + 1, 0, 0) }
     var lines = List<Line>()
     is_first = index == 0 or entries[index - 1].section != entry.section
     if is_first or filled == 0 {
@@ -100,6 +100,8 @@ fn paragraphs(sections: [Section], width: Int) -> List<Paragraph> {
   hanging = 14
   var found = List<Paragraph>()
   for section in 0..sections.size {
+    // A section with no entries still has its heading.
+    if sections[section].entries.is_empty() { found.push(Paragraph { section, lines: [] }) }
     for entry in sections[section].entries {
       var lines = List<Line>()
       for index, text in lettering.wrap(entry, text_size, width - hanging) {

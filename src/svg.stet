@@ -1,6 +1,8 @@
 // Draws an atlas. Whatever stands for exits lists their lines of the table in `data-lines`.
 import markup
 import ./atlas { Atlas }
+import ./directions
+import ./journey { Journey }
 import ./lettering
 import ./margins
 import ./marks { Mark }
@@ -14,13 +16,15 @@ const style: Html = embed "style.html"
 const margin = 24
 const header_height = 60
 
-pub fn draw(atlas: Atlas, title: Str) -> Text {
+pub fn draw(atlas: Atlas, title: Str, trip: Journey? = none) -> Text {
   Plan { page, routes: corridors } = routes.plan(atlas)
   summary = report.summary(atlas)
   heading_width = max(lettering.width(title, 30), lettering.width(summary, 12))
   inner_width = max(page.extent.width, max(heading_width, margins.least_width))
   legend = margins.legend(inner_width)
-  findings = margins.findings(report.sections(atlas), inner_width)
+  var sections = report.sections(atlas)
+  if trip is some(asked) { sections.insert(0, directions.section(atlas, asked)) }
+  findings = margins.findings(sections, inner_width)
 
   legend_top = margin + header_height
   map_top = legend_top + legend.height + 16

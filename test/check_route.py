@@ -1,0 +1,82 @@
+"""Holds a route to the table. The answer is worked out here, without the program's help."""
+import collections
+import xml.etree.ElementTree as ET
+
+from check_findings import check_same_below_map, counted, exit_words, read_report
+from check_picture import Picture, run
+from table import links, reached, reverse
+
+
+class Request(collections.namedtuple("Request", "here there avoided", defaults=[()])):
+    def options(self):
+        return ["--from", self.here, "--to", self.there, *(f"--avoid={name}" for name in self.avoided)]
+
+
+def best_route(table, request):
+    """Grows every route by a step at a time, and keeps the best to each zone."""
+    leaving = links((exit[0], line) for line, exit in table.exits.items())
+    routes, seen = {request.here: []}, {request.here, *request.avoided}
+    while routes and request.there not in routes:
+        longer = links((table.exits[line][2], [*routes[zone], line]) for zone in routes for line in leaving[zone])
+        routes = {zone: min(rivals) for zone, rivals in longer.items() if zone not in seen}
+        seen.update(routes)
+    return [table.exits[line] for line in routes[request.there]] if routes else None
+
+
+def answer(table, request):
+    """Returns "Route" and its steps, or the cause and the exits to blame."""
+    here, there, avoided = request
+    steps, exits = best_route(table, request), [table.exits[line] for line in sorted(table.exits)]
+    if steps is not None:
+        return "Route", steps
+    if best_route(table, Request(here, there)) is not None:
+        in_reach = reached(here, links(move for move in table.moves if move[1] not in avoided))
+        return "Blocked", [exit for exit in exits if exit[0] in in_reach and exit[2] in avoided]
+    to_here, to_there = (reached(end, links(move[::-1] for move in table.moves)) for end in (here, there))
+    beyond = to_here - to_there
+    return "Cut off by", [exit for exit in exits if exit[0] in to_there and exit[2] in beyond]
+
+
+def step_entries(picture, table, steps):
+    labels = {line: label for label, lines in picture.marked_lines().items() for line in lines}
+    sides = collections.Counter(exit[:2] for exit in table.line_of)
+    for number, step in enumerate(steps, start=1):
+        label = labels.get(table.line_of[step])
+        notes = [
+            label and f"by {label}",
+            reverse(step) not in table.line_of and "one way",
+            sides[step[:2]] > 1 and f"not the only exit {step[1]}",
+            step[0] in table.way_back and step[2] not in table.way_back and "point of no return",
+        ]
+        yield ", ".join([f"{number}. {exit_words(table, step)}", *filter(None, notes)])
+
+
+def check_same_map(plain, picture):
+    assert [ET.tostring(part) for part in picture.map] == [ET.tostring(part) for part in plain.map]
+
+
+def check_in_picture(picture):
+    """No heading is set off the edge, even if it has no entries to give it a column."""
+    [findings] = picture.having("findings")
+    assert findings[0].get("x") == "0"
+    assert all(int(text.get("x")) < int(picture.elements[0].get("width")) for text in findings)
+
+
+def ask_and_check(plain, table, request):
+    """Asks about the world that `draw_and_check` last drew. Returns the Picture, and the kind of answer."""
+    options = ["--start", table.start, *request.options()]
+    run(*options, "-o", "route.svg")
+    picture, (kind, exits) = Picture("route.svg"), answer(table, request)
+
+    ends = f"from {request.here} to {request.there}"
+    if kind == "Route":
+        title, entries = f"Route {ends}, {counted(len(exits), 'step')}", list(step_entries(plain, table, exits))
+    else:
+        title, entries = f"No route {ends}", [f"{kind}: {exit_words(table, exit)}" for exit in exits]
+    assert run(*options, "--report") == "\n  ".join([title, *entries]) + "\n", request
+
+    _, others = read_report(run("--start", table.start, "--report"))
+    check_same_below_map(picture, {title: entries, **others})
+    check_in_picture(picture)
+    check_same_map(plain, picture)
+    return picture, kind if exits else f"{kind}, with no exits"
