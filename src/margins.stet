@@ -1,5 +1,6 @@
 // What's written around the panels: the legend above, and the findings below.
 import markup
+import ./highlights { Highlights }
 import ./lettering
 import ./report { Section }
 
@@ -15,7 +16,7 @@ const symbol_width = 40
 // The legend and a column of findings need this much room.
 pub const least_width = least_column_width
 
-pub fn legend(width: Int) -> Block {
+pub fn legend(width: Int, shown: Highlights) -> Block {
   keys: List<(Html, Text)> = [
     (box_symbol("start"), "Start"),
     (line_symbol("two-way"), "Corridor"),
@@ -28,7 +29,7 @@ pub fn legend(width: Int) -> Block {
   ]
 
   var drawn = List<Html>(), left = 0, top = 0
-  for (symbol, meaning) in keys {
+  for (symbol, meaning) in keys + journey_keys(shown) {
     needed = symbol_width + lettering.width(meaning, text_size)
     if left + needed > width { (left, top) = (0, top + 24) }
     drawn.push("""
@@ -39,6 +40,19 @@ pub fn legend(width: Int) -> Block {
   }
 
   Block { markup: "{drawn}", height: top + 16 }
+}
+
+// These explain only what the map has.
+fn journey_keys(shown: Highlights) -> List<(Html, Text)> {
+  var keys = List<(Html, Text)>()
+  if not shown.exits.is_empty() {
+    keys.push((line_symbol(shown.role.class), "Corridor {shown.role.words}"))
+    keys.push(
+      (mark_symbol("stair {shown.role.class}", 1, "S ▲"), "Stair or portal {shown.role.words}")
+    )
+  }
+
+  keys
 }
 
 fn box_symbol(class: Str) -> Html {

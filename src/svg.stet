@@ -2,6 +2,7 @@
 import markup
 import ./atlas { Atlas }
 import ./directions
+import ./highlights { Highlights }
 import ./journey { Journey }
 import ./lettering
 import ./margins
@@ -21,7 +22,8 @@ pub fn draw(atlas: Atlas, title: Str, trip: Journey? = none) -> Text {
   summary = report.summary(atlas)
   heading_width = max(lettering.width(title, 30), lettering.width(summary, 12))
   inner_width = max(page.extent.width, max(heading_width, margins.least_width))
-  legend = margins.legend(inner_width)
+  shown = trip.map(asked => highlights.of(asked)) else Highlights {}
+  legend = margins.legend(inner_width, shown)
   var sections = report.sections(atlas)
   if trip is some(asked) { sections.insert(0, directions.section(atlas, asked)) }
   findings = margins.findings(sections, inner_width)
@@ -32,18 +34,18 @@ pub fn draw(atlas: Atlas, title: Str, trip: Journey? = none) -> Text {
   (width, height) = (inner_width + 2 * margin, findings_top + findings.height + margin)
 
   panels = page.panels.map(panel => draw_panel(panel))
-  zones = List.filled_by(page.boxes.size, zone => draw_zone(atlas, page, zone))
+  zones = List.filled_by(page.boxes.size, zone => draw_zone(atlas, page, zone, shown))
   picture: Html = """
     <svg xmlns="http://www.w3.org/2000/svg" width="{width}" height="{height}" viewBox="0 0 {width} {height}">
     <title>{title}</title>
-    {style}
+    {style}{shown.style}
     <marker id="arrow" viewBox="0 0 10 10" refX="8" refY="5" markerWidth="5" markerHeight="5" orient="auto"><path d="M0 0L10 5L0 10L2 5z"/></marker>
     <rect class="paper" width="{width}" height="{height}"/>
     <text class="title" x="{margin}" y="{margin + 24}">{title}</text>
     <text class="note" x="{margin}" y="{margin + 46}">{summary}</text>
     <g transform="translate({margin} {legend_top})">{legend.markup}</g>
     <g transform="translate({margin} {map_top})">
-    {panels}{shade_zones(atlas, page)}{draw_corridors(atlas, corridors)}{zones}</g>
+    {panels}{shade_zones(atlas, page)}{draw_corridors(atlas, corridors, shown)}{zones}</g>
     <g transform="translate({margin} {findings_top})">{findings.markup}</g>
     </svg>
 
@@ -74,7 +76,7 @@ fn shade_zones(atlas: Atlas, page: Sheet) -> List<Html> {
   shades
 }
 
-fn draw_zone(atlas: Atlas, page: Sheet, zone: Zone) -> Html {
+fn draw_zone(atlas: Atlas, page: Sheet, zone: Zone, shown: Highlights) -> Html {
   (box, face) = (page.boxes[zone], page.faces[zone])
   top = box.center().y - face.height / 2
   var lines = List<Html>()
@@ -87,7 +89,7 @@ fn draw_zone(atlas: Atlas, page: Sheet, zone: Zone) -> Html {
 
   chips = face.marks.map(placed => {
     moved = Rect { ..placed.box, left: box.center().x + placed.box.left, top: top + placed.box.top }
-    draw_mark(atlas, placed.mark, moved)
+    draw_mark(atlas, placed.mark, moved, shown)
   })
 
   var class = "zone"
@@ -101,11 +103,12 @@ fn draw_zone(atlas: Atlas, page: Sheet, zone: Zone) -> Html {
 }
 
 // Clicking a mark jumps to its partner.
-fn draw_mark(atlas: Atlas, mark: Mark, box: Rect) -> Html {
+fn draw_mark(atlas: Atlas, mark: Mark, box: Rect, shown: Highlights) -> Html {
   Mark { pair, is_far_end, leaving } = mark
   (end, other_end) = if is_far_end { ("b", "a") } else { ("a", "b") }
   exits: List<Exit> = if leaving is some(exit) { [exit] } else { [] }
-  class = if leaving is none { "{pair.kind.name} arrival" } else { "{pair.kind.name}" }
+  var class = if leaving is none { "{pair.kind.name} arrival" } else { "{pair.kind.name}" }
+  class.add(shown.class_of(atlas.passages[pair.passage]))
   radius = if pair.kind == :portal { box.height / 2 } else { 1 }
   """
     <a class="mark {class}" id="mark-{pair.label}-{end}" href="#mark-{pair.label}-{other_end}" data-lines="{markup.attribute_text(line_list(atlas, exits))}"><title>{report.pair_words(atlas, pair)}</title>{rect("chip", box, radius)}<text x="{box.center().x}" y="{box.bottom() - 4}" font-size="{sheet.mark_size}">{mark.caption()}</text></a>
@@ -118,14 +121,14 @@ fn line_list(atlas: Atlas, exits: [Exit]) -> Text {
 
 // Long corridors come first, since they can spare the length that a bridge covers. The arrowheads
 // come last, since a corridor that passes a zone would cover those that point at it.
-fn draw_corridors(atlas: Atlas, planned: [Route]) -> Html {
+fn draw_corridors(atlas: Atlas, planned: [Route], shown: Highlights) -> Html {
   var shades = List<Html>(), corridors = List<Html>(), arrowheads = List<Html>()
   for route in planned.sorted_by(route => -route.length()) {
     passage = atlas.passages[route.passage]
     points = point_list(route.points)
     is_stranded = not atlas.reach.has_way_back[passage.exit.from]
     if is_stranded { shades.push("<polyline class='shade' points='{points}'/>") }
-    corridors.push(draw_corridor(atlas, passage, points, is_stranded))
+    corridors.push(draw_corridor(atlas, passage, points, is_stranded, shown))
     if not passage.is_two_way {
       last_leg = point_list(route.points.last_items(2))
       arrowheads.push("<polyline class='arrowhead' points='{last_leg}'/>")
@@ -138,13 +141,20 @@ fn draw_corridors(atlas: Atlas, planned: [Route]) -> Html {
 fn point_list(points: [Point]) -> Text { points.map(point => "{point.x},{point.y}").join(" ") }
 
 // The casing is the ground's color, so where two corridors cross, one seems to bridge the other.
-fn draw_corridor(atlas: Atlas, passage: Passage, points: Str, is_stranded: Bool) -> Html {
+fn draw_corridor(
+  atlas: Atlas,
+  passage: Passage,
+  points: Str,
+  is_stranded: Bool,
+  shown: Highlights,
+) -> Html {
   exits = passage.exits()
   lines = line_list(atlas, exits)
   tip = exits.map(exit => report.exit_words(atlas, exit)).join("\n")
   var class = "corridor"
   if not passage.is_two_way { class.add(" one-way") }
   if is_stranded { class.add(" stranded") }
+  class.add(shown.class_of(passage))
   """
     <g class="{class}" data-lines="{markup.attribute_text(lines)}"><title>{tip}</title><polyline class="casing" points="{points}"/><polyline class="way" points="{points}"/></g>
 

@@ -1,10 +1,11 @@
 """Holds a route to the table. The answer is worked out here, without the program's help."""
 import collections
-import xml.etree.ElementTree as ET
 
 from check_findings import check_same_below_map, counted, exit_words, read_report
-from check_picture import Picture, run
+from check_picture import SVG, Picture, classes, run
 from table import links, reached, reverse
+
+ROLES = ["on-route", "to-blame"]
 
 
 class Request(collections.namedtuple("Request", "here there avoided", defaults=[()])):
@@ -51,8 +52,33 @@ def step_entries(picture, table, steps):
         yield ", ".join([f"{number}. {exit_words(table, step)}", *filter(None, notes)])
 
 
+def without_highlights(element):
+    attributes = {**element.attrib, "class": [name for name in classes(element) if name not in ROLES]}
+    return element.tag, attributes, element.text, [without_highlights(part) for part in element]
+
+
 def check_same_map(plain, picture):
-    assert [ET.tostring(part) for part in picture.map] == [ET.tostring(part) for part in plain.map]
+    assert without_highlights(picture.map)[3] == without_highlights(plain.map)[3]
+    assert not any(role in str(element.attrib) + str(element.text) for element in plain.elements for role in ROLES)
+
+
+def highlighted(picture, table, exits):
+    """The corridors and marks of these exits' passages."""
+    wanted, marked = {table.line_of[exit] for exit in exits}, picture.marked_lines()
+    for part in picture.map.iter():
+        if "corridor" in classes(part) and wanted.intersection(map(int, part.get("data-lines").split())):
+            yield part
+        if "mark" in classes(part) and wanted.intersection(marked[part.find(SVG + "text").text.split()[0]]):
+            yield part
+
+
+def check_highlights(picture, table, kind, exits):
+    """Just those exits stand out, and the legend has a key for each thing that's new on the map."""
+    for role in ROLES:
+        shown = exits if (role == "on-route") == (kind == "Route") else []
+        on_map = [part for part in picture.map.iter() if role in classes(part)]
+        assert on_map == list(highlighted(picture, table, shown)), role
+        assert len(picture.having(role)) - len(on_map) == (2 if shown else 0), role
 
 
 def check_in_picture(picture):
@@ -79,4 +105,5 @@ def ask_and_check(plain, table, request):
     check_same_below_map(picture, {title: entries, **others})
     check_in_picture(picture)
     check_same_map(plain, picture)
+    check_highlights(picture, table, kind, exits)
     return picture, kind if exits else f"{kind}, with no exits"
