@@ -1,8 +1,9 @@
 // What's written around the panels: the legend above, and the findings below.
 import markup
-import ./highlights { Highlights }
+import ./highlights { Highlights, Tag }
 import ./lettering
 import ./report { Section }
+import ./sheet { Point }
 
 // A piece of the picture whose top left corner is at 0, 0.
 pub data Block { markup: Html, height: Int }
@@ -50,6 +51,19 @@ fn journey_keys(shown: Highlights) -> List<(Html, Text)> {
     keys.push(
       (mark_symbol("stair {shown.role.class}", 1, "S ▲"), "Stair or portal {shown.role.words}")
     )
+  }
+
+  tag_keys: List<(Tag, Text)> = [
+    (:step(1), "Step that leaves here"),
+    (:from, "Where the player is"),
+    (:to, "Where they want to go"),
+    (:avoid, "Closed zone"),
+  ]
+
+  for (tag, meaning) in tag_keys {
+    if shown.tags.any((_, tags) => tags.has(tag)) {
+      keys.push((tag.draw(Point { x: 17, y: 8 }), meaning))
+    }
   }
 
   keys

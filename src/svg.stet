@@ -45,7 +45,7 @@ pub fn draw(atlas: Atlas, title: Str, trip: Journey? = none) -> Text {
     <text class="note" x="{margin}" y="{margin + 46}">{summary}</text>
     <g transform="translate({margin} {legend_top})">{legend.markup}</g>
     <g transform="translate({margin} {map_top})">
-    {panels}{shade_zones(atlas, page)}{draw_corridors(atlas, corridors, shown)}{zones}</g>
+    {panels}{shade_zones(atlas, page)}{draw_corridors(atlas, page, corridors, shown)}{zones}</g>
     <g transform="translate({margin} {findings_top})">{findings.markup}</g>
     </svg>
 
@@ -97,7 +97,7 @@ fn draw_zone(atlas: Atlas, page: Sheet, zone: Zone, shown: Highlights) -> Html {
   if not atlas.reach.has_way_back[zone] { class.add(" no-way-back") }
   if not atlas.reach.has_way_in[zone] { class.add(" no-way-in") }
   """
-    <g class="{class}"><title>{atlas.world.names[zone]}</title>{rect("box", box, 3)}{lines}{chips}</g>
+    <g class="{class}"><title>{atlas.world.names[zone]}</title>{rect("box", box, 3)}{lines}{chips}{shown.draw_tags(zone, box)}</g>
 
     """
 }
@@ -121,7 +121,7 @@ fn line_list(atlas: Atlas, exits: [Exit]) -> Text {
 
 // Long corridors come first, since they can spare the length that a bridge covers. The arrowheads
 // come last, since a corridor that passes a zone would cover those that point at it.
-fn draw_corridors(atlas: Atlas, planned: [Route], shown: Highlights) -> Html {
+fn draw_corridors(atlas: Atlas, page: Sheet, planned: [Route], shown: Highlights) -> Html {
   var shades = List<Html>(), corridors = List<Html>(), arrowheads = List<Html>()
   for route in planned.sorted_by(route => -route.length()) {
     passage = atlas.passages[route.passage]
@@ -135,7 +135,8 @@ fn draw_corridors(atlas: Atlas, planned: [Route], shown: Highlights) -> Html {
     }
   }
 
-  "{shades}{corridors}{arrowheads}"
+  // The rings lie on the shade, and mustn't hide where a corridor meets its zone.
+  "{shades}{shown.draw_rings(page.boxes)}{corridors}{arrowheads}"
 }
 
 fn point_list(points: [Point]) -> Text { points.map(point => "{point.x},{point.y}").join(" ") }

@@ -251,7 +251,7 @@ def check_shade(picture, table):
 
 def check_layers(picture):
     """What's drawn later covers what's drawn earlier."""
-    layers = ["panel", "shade", "corridor", "arrowhead", "zone"]
+    layers = ["panel", "shade", "ring", "corridor", "arrowhead", "zone"]
     order = [layers.index((classes(part) or ["panel"])[0]) for part in picture.map]
     assert order == sorted(order)
 

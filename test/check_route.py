@@ -2,7 +2,7 @@
 import collections
 
 from check_findings import check_same_below_map, counted, exit_words, read_report
-from check_picture import SVG, Picture, classes, run
+from check_picture import SVG, Picture, box_of, check_layers, classes, contains, edges_of, grown, run
 from table import links, reached, reverse
 
 ROLES = ["on-route", "to-blame"]
@@ -54,7 +54,8 @@ def step_entries(picture, table, steps):
 
 def without_highlights(element):
     attributes = {**element.attrib, "class": [name for name in classes(element) if name not in ROLES]}
-    return element.tag, attributes, element.text, [without_highlights(part) for part in element]
+    parts = [without_highlights(part) for part in element if not {"ring", "tag"} & set(classes(part))]
+    return element.tag, attributes, element.text, parts
 
 
 def check_same_map(plain, picture):
@@ -79,6 +80,32 @@ def check_highlights(picture, table, kind, exits):
         on_map = [part for part in picture.map.iter() if role in classes(part)]
         assert on_map == list(highlighted(picture, table, shown)), role
         assert len(picture.having(role)) - len(on_map) == (2 if shown else 0), role
+
+
+def tags_of(group):
+    return [part for part in group if "tag" in classes(part)]
+
+
+def check_tags(picture, request, steps):
+    """Each zone has just its own tags, on its top edge, and clear of its name, marks and doors."""
+    expected = links([
+        *((step[0], str(number)) for number, step in enumerate(steps, start=1)),
+        (request.here, "from"), (request.there, "to"), *((zone, "avoid") for zone in set(request.avoided)),
+    ])
+    for name, group in picture.zones.items():
+        assert [tag.find(SVG + "text").text for tag in tags_of(group)] == expected.get(name, []), name
+        left, top, right, _ = picture.boxes[name]
+        middle = (left + right) // 2
+        for tag, (low, high) in zip(tags_of(group), [(left, middle), (middle, right)]):
+            assert contains((low + 8, top - 9, high - 8, top + 5), box_of(tag)), name
+
+    ringed = {request.here, request.there, *request.avoided}
+    rings = [edges_of(ring) for ring in picture.having("ring")]
+    assert sorted(rings) == sorted(grown(picture.boxes[name], 4) for name in ringed)
+
+    on_map = {tag for group in picture.zones.values() for tag in tags_of(group)}
+    keys = [classes(tag)[1] for tag in picture.having("tag") if tag not in on_map]
+    assert sorted(keys) == sorted({classes(tag)[1] for tag in on_map})
 
 
 def check_in_picture(picture):
@@ -106,4 +133,6 @@ def ask_and_check(plain, table, request):
     check_in_picture(picture)
     check_same_map(plain, picture)
     check_highlights(picture, table, kind, exits)
+    check_tags(picture, request, exits if kind == "Route" else [])
+    check_layers(picture)
     return picture, kind if exits else f"{kind}, with no exits"
