@@ -16,7 +16,7 @@ data Options {
   start: Text?,  // the zone that players should be able to get back to (default: the first)
   from: Text?,  // give a route from this zone (default with --to: the start)
   to: Text?,  // give a route to this zone (default with --from: the start)
-  avoid: List<Text>,  // a closed zone that the route mustn't enter (may be repeated)
+  avoid: List<Text>,  // a closed zone that the route mustn't enter
   out: cli.File?,  // save to this file instead of printing
   title: Text = "World map",  // the atlas's heading
   report: Bool,  // write the findings, or just the route, as text instead of drawing the atlas

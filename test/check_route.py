@@ -115,18 +115,23 @@ def check_in_picture(picture):
     assert all(int(text.get("x")) < int(picture.elements[0].get("width")) for text in findings)
 
 
-def ask_and_check(plain, table, request):
-    """Asks about the world that `draw_and_check` last drew. Returns the Picture, and the kind of answer."""
-    options = ["--start", table.start, *request.options()]
-    run(*options, "-o", "route.svg")
-    picture, (kind, exits) = Picture("route.svg"), answer(table, request)
-
+def check_report(plain, table, request):
+    """Asks about the world that `draw_and_check` last drew. Returns what it should say, and does."""
+    kind, exits = answer(table, request)
     ends = f"from {request.here} to {request.there}"
     if kind == "Route":
         title, entries = f"Route {ends}, {counted(len(exits), 'step')}", list(step_entries(plain, table, exits))
     else:
         title, entries = f"No route {ends}", [f"{kind}: {exit_words(table, exit)}" for exit in exits]
-    assert run(*options, "--report") == "\n  ".join([title, *entries]) + "\n", request
+    assert run("--start", table.start, *request.options(), "--report") == "\n  ".join([title, *entries]) + "\n", request
+    return kind, exits, title, entries
+
+
+def ask_and_check(plain, table, request):
+    """Checks the picture too. Returns that, and the kind of answer."""
+    kind, exits, title, entries = check_report(plain, table, request)
+    run("--start", table.start, *request.options(), "-o", "route.svg")
+    picture = Picture("route.svg")
 
     _, others = read_report(run("--start", table.start, "--report"))
     check_same_below_map(picture, {title: entries, **others})

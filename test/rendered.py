@@ -17,11 +17,13 @@ import subprocess
 import sys
 
 sys.dont_write_bytecode = True
-from check_picture import distance, draw_and_check, grown
+from check_picture import box_of, classes, contains, distance, draw_and_check, grown, route_of
+from check_route import Request, ask_and_check, tags_of
 from table import OPPOSITE, Table
 
 ORANGE, SHADE, PANEL = "c26a00", "f4cdc5", "fbf8ef"
 START_BOX, STRANDED_BOX, NO_WAY_IN_BOX, PLAIN_BOX = "fff0b8", "fde9e5", "eeece6", "ffffff"
+ROUTE, BLAME, AVOID = "0b5cff", "d1007e", "1a1a1a"
 
 # Paints each point's surroundings at four times the size, so that edges don't blur it.
 PAGE = """<body><script>
@@ -78,8 +80,9 @@ def shade_looks(picture, table):
         )
         yield Look(f"box {fill}", name, (box[0] + 4, box[1] + 4), fill)
         left, top, right, bottom = grown(box, 8)
+        tags = [grown(box_of(tag), 1) for tag in tags_of(picture.zones[name])]
         for point in [(x, y) for x in (left + 35, right - 35) for y in (top, bottom)]:
-            if is_apart(point, routes):
+            if is_apart(point, routes) and not any(contains(tag, point * 2) for tag in tags):
                 ground = SHADE if is_stranded else PANEL
                 yield Look(f"around a zone {ground}", name, point, ground)
 
@@ -88,6 +91,28 @@ def shade_looks(picture, table):
         for point in beside(route[0], route[1], 20, 3.5) + beside(route[0], route[1], 20, 9):
             if len(route) == 2 and len(exit[1]) <= 5 and is_apart(point, routes, route):
                 yield Look(f"along a corridor {ground}", exit, point, ground)
+
+
+def highlight_looks(picture):
+    """This goes by the classes, which check_route.py holds to the table."""
+    routes = {group: route_of(group) for group in picture.having("corridor")}
+    for part in picture.map.iter():
+        about, names = part.attrib, classes(part)
+        color = ROUTE if {"on-route", "step", "from", "to"} & set(names) else AVOID if "avoid" in names else BLAME
+        if "tag" in names:
+            left, top, _, _ = box_of(part)
+            yield Look(f"tag {color}", about, (left + 2, top + 7), color)
+        elif "ring" in names:
+            point = int(part.get("x")) + 33, int(part.get("y")) + int(part.get("height"))
+            if is_apart(point, routes.values()):
+                yield Look(f"ring {color}", about, point, color)
+        elif {"on-route", "to-blame"} & set(names) and "mark" in names:
+            left, top, _, _ = box_of(part)
+            yield Look(f"mark {color}", about, (left + 12, top), color)
+        elif {"on-route", "to-blame"} & set(names):
+            for point in beside(*routes[part][:2], 13.5, 2):
+                if math.dist(*routes[part][:2]) > 30 and is_apart(point, routes.values(), routes[part]):
+                    yield Look(f"corridor {color}", about, point, color)
 
 
 def worlds():
@@ -117,12 +142,23 @@ if not browser:
     pathlib.Path(os.environ["SKIP_FILE"]).write_text("Chromium isn't installed")
     sys.exit()
 
+
+def pictures():
+    """Each world with no route, and then with some."""
+    rng = random.Random(1)
+    for rows, start in worlds():
+        plain, table = draw_and_check(rows, start), Table(rows, start)
+        yield plain, table, "world.svg"
+        for _ in range(2):
+            here, there, *avoided = rng.sample(table.zones, 3)
+            yield ask_and_check(plain, table, Request(here, there, avoided))[0], table, "route.svg"
+
+
 all_looks, jobs = [], []
-for rows, start in worlds():
-    picture, table = draw_and_check(rows, start), Table(rows, start)
-    looks = [*arrow_looks(picture, table), *shade_looks(picture, table)]
+for picture, table, path in pictures():
+    looks = [*arrow_looks(picture, table), *shade_looks(picture, table), *highlight_looks(picture)]
     left, top = map(int, re.findall(r"\d+", picture.map.get("transform")))
-    source = "data:image/svg+xml;base64," + base64.b64encode(pathlib.Path("world.svg").read_bytes()).decode()
+    source = "data:image/svg+xml;base64," + base64.b64encode(pathlib.Path(path).read_bytes()).decode()
     all_looks.append(looks)
     jobs.append((source, [(left + look.point[0], top + look.point[1]) for look in looks]))
 
@@ -143,4 +179,4 @@ for world, (looks, colors) in enumerate(zip(all_looks, json.loads(re.search(r"\[
         if (color == look.color) != look.is_wanted:
             wrong.append(f"world {world} has {color} for {look}")
 assert not wrong, "\n".join(wrong)
-assert len(kinds) == 11, f"some kind of thing was never looked at: {kinds}"
+assert len(kinds) == 19, f"some kind of thing was never looked at: {kinds}"
