@@ -10,8 +10,44 @@ pub type Answer = route(List<Exit>) | blocked(List<Exit>) | cut_off(List<Exit>)
 
 pub data Journey { request: Request, answer: Answer }
 
+// Whether a player can take these steps to the goal, without entering an avoided zone.
+spec fn is_allowed(world: World, request: Request, steps: [Exit]) -> Bool {
+  shortest.is_walk(world, request.from, request.to, steps)
+    and every step in steps { not request.avoided.has(step.to) }
+}
+
+spec fn cuts_off(world: World, request: Request, exit: Exit) -> Bool {
+  world.exits.has(exit)
+    and reach.leads(world, exit.from, request.to)
+    and not reach.leads(world, exit.to, request.to)
+    and reach.leads(world, exit.to, request.from)
+}
+
 pub fn plan(world: World, request: Request) -> Journey {
   require request.from < world.names.size, request.to < world.names.size
+  claim result.request == request
+  claim if result.answer is :route(steps) { is_allowed(world, request, steps) }
+
+  // If there's any way at all, the player gets a route, and it's no longer than that way.
+  claim every other: List<Exit> {
+    if is_allowed(world, request, other) {
+      result.answer is :route(steps) and steps.size <= other.size
+    }
+  }
+
+  claim if result.answer is :blocked(exits) {
+    reach.leads(world, request.from, request.to) and every exit: Exit {
+      exits.has(exit)
+        == (world.exits.has(exit)
+          and request.avoided.has(exit.to)
+          and reach.leads(world.avoiding(request.avoided), request.from, exit.from))
+    }
+  }
+
+  claim if result.answer is :cut_off(exits) {
+    not reach.leads(world, request.from, request.to)
+      and every exit: Exit { exits.has(exit) == cuts_off(world, request, exit) }
+  }
 
   open = world.avoiding(request.avoided)
   answer: Answer = if shortest.walk(open, request.from, request.to) is some(steps) {

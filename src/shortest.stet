@@ -1,14 +1,39 @@
 // Finds the walk from one zone to another that takes the fewest exits.
 import ./world { Exit, World, Zone }
 
+// Whether each step is one of the table's exits, and starts where the player then is.
+pub spec fn is_walk(world: World, from: Zone, to: Zone, steps: [Exit]) -> Bool {
+  zone_after(from, steps, steps.size) == to and every at in 0..steps.size {
+    world.exits.has(steps[at]) and steps[at].from == zone_after(from, steps, at)
+  }
+}
+
+spec fn zone_after(from: Zone, steps: [Exit], count: Int) -> Zone {
+  if 0 < count <= steps.size { steps[count - 1].to } else { from }
+}
+
 // Of equally short walks, returns the one with the earlier line where they first differ.
 pub fn walk(world: World, from: Zone, to: Zone) -> List<Exit>? {
   require from < world.names.size, to < world.names.size
+  claim if result is some(steps) { is_walk(world, from, to, steps) }
+  claim every other: List<Exit> {
+    if is_walk(world, from, to, other) { result is some(steps) and steps.size <= other.size }
+  }
 
   distances = distances_to(world, to)
+  prove every other: List<Exit> {
+    if is_walk(world, from, to, other) { distances[from] is some(least) and least <= other.size }
+  } by {
+    no_walk_is_shorter(world, from, to, distances, other, 0)
+  }
+
   var left = try distances[from], here = from, steps = List<Exit>()
   leaving = exits_by_zone(world, :from)
   while left > 0 {
+    invariant here < world.names.size and distances[here] == left
+    invariant distances[from] is some(whole) and whole == steps.size + left
+    invariant is_walk(world, from, here, steps)
+
     left -= 1
     closer = leaving[here].filter(exit => distances[exit.to] == left)
     step = closer.min_by(exit => world.line_of(exit)) else panic("a distance comes from an exit")
@@ -19,26 +44,84 @@ pub fn walk(world: World, from: Zone, to: Zone) -> List<Exit>? {
   steps
 }
 
+// Only the goal is no steps away, and no exit brings a player more than one step closer.
+spec fn has_no_shortcut(world: World, goal: Zone, distances: [Size?]) -> Bool {
+  distances.size == world.names.size
+    and (every zone, distance in distances { (distance == 0) == (zone == goal) })
+    and every exit, _ in world.exits { is_settled(exit, distances) }
+}
+
+spec fn is_settled(exit: Exit, distances: [Size?]) -> Bool {
+  exit.from < distances.size
+    and exit.to < distances.size
+    and if distances[exit.to] is some(after) {
+      distances[exit.from] is some(before) and before <= after + 1
+    } else {
+      true
+    }
+}
+
 // For each zone, the fewest exits that lead from it to the goal, if any do.
-fn distances_to(world: World, goal: Zone) -> List<Int?> {
+fn distances_to(world: World, goal: Zone) -> List<Size?> {
   require goal < world.names.size
+  claim has_no_shortcut(world, goal, result)
 
   arriving = exits_by_zone(world, :to)
-  var distances = List<Int?>.filled(world.names.size, none), ring: List<Zone> = [goal], radius = 0
+  var distances = List<Size?>.filled(world.names.size, none)
+  var ring: List<Zone> = [goal]
+  var radius: Size = 0
   distances[goal] = 0
   while not ring.is_empty() {
-    var next_ring = List<Zone>()
-    for exit in ring.flat_map(zone => arriving[zone]) {
-      if distances[exit.from] is not none { continue }
-      distances[exit.from] = radius + 1
-      next_ring.push(exit.from)
+    invariant distances.size == world.names.size
+    invariant every zone, distance in distances { (distance == 0) == (zone == goal) }
+    invariant every distance in distances {
+      if distance is some(steps) { steps <= radius }
     }
 
-    ring = next_ring
+    invariant every zone in ring { zone < distances.size and distances[zone] == radius }
+    invariant every exit, _ in world.exits { ring.has(exit.to) or is_settled(exit, distances) }
+
+    ring = next_ring(arriving, ring, radius, edit distances)
     radius += 1
   }
 
   distances
+}
+
+// Gives a distance to each zone that has none yet, but has an exit into the ring. Returns those
+// zones.
+fn next_ring(
+  arriving: [List<Exit>],
+  ring: [Zone],
+  radius: Size,
+  edit distances: List<Size?>,
+) -> List<Zone> {
+  claim distances.size == (old distances).size
+  claim every zone in result { zone < distances.size and (old distances)[zone] is none }
+  claim every zone in 0..distances.size {
+    if result.has(zone) {
+      distances[zone] is some(steps) and steps == radius + 1
+    } else {
+      distances[zone] == (old distances)[zone]
+    }
+  }
+
+  claim every zone in ring {
+    zone < arriving.size and every exit in arriving[zone] {
+      exit.from < distances.size and distances[exit.from] is not none
+    }
+  }
+
+  var found = List<Zone>()
+  for zone in ring {
+    for exit in arriving[zone] {
+      if distances[exit.from] is not none { continue }
+      distances[exit.from] = radius + 1
+      found.push(exit.from)
+    }
+  }
+
+  found
 }
 
 type End = from | to
@@ -48,7 +131,32 @@ fn End.of(self, exit: Exit) -> Zone {
 }
 
 fn exits_by_zone(world: World, end: End) -> List<List<Exit>> {
+  claim result.size == world.names.size
+  claim every exit, _ in world.exits { result[end.of(exit)].has(exit) }
+  claim every zone in 0..result.size {
+    every exit in result[zone] { world.exits.has(exit) and end.of(exit) == zone }
+  }
+
   var found = List.filled_by(world.names.size, _ => List<Exit>())
   for exit, _ in world.exits { found[end.of(exit)].push(exit) }
   found
+}
+
+// Wherever a walk has got to, its remaining steps are at least that zone's distance.
+proof fn no_walk_is_shorter(
+  world: World,
+  from: Zone,
+  to: Zone,
+  distances: [Size?],
+  steps: [Exit],
+  taken: Int,
+) {
+  require from < world.names.size, to < world.names.size, 0 <= taken <= steps.size
+  require has_no_shortcut(world, to, distances), is_walk(world, from, to, steps)
+  claim distances[zone_after(from, steps, taken)] is some(least) and least <= steps.size - taken
+  decreases steps.size - taken
+
+  if taken < steps.size {
+    no_walk_is_shorter(world, from, to, distances, steps, taken + 1)
+  }
 }
