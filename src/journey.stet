@@ -35,6 +35,14 @@ pub fn plan(world: World, request: Request) -> Journey {
     }
   }
 
+  claim every other: List<Exit> {
+    if result.answer is :route(steps)
+        and is_allowed(world, request, other)
+        and other.size == steps.size {
+      shortest.wins_tie(world, steps, other)
+    }
+  }
+
   claim if result.answer is :blocked(exits) {
     reach.leads(world, request.from, request.to) and every exit: Exit {
       exits.has(exit)

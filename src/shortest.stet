@@ -12,12 +12,30 @@ spec fn zone_after(from: Zone, steps: [Exit], count: Int) -> Zone {
   if 0 < count <= steps.size { steps[count - 1].to } else { from }
 }
 
-// Of equally short walks, returns the one with the earlier line where they first differ.
+// Whether these steps have the earlier line at the first place where the other walk differs.
+pub spec fn wins_tie(world: World, steps: [Exit], other: [Exit]) -> Bool {
+  every at in 0..min(steps.size, other.size) {
+    if steps[..at] == other[..at] { is_no_later(world, steps[at], other[at]) }
+  }
+}
+
+spec fn is_no_later(world: World, exit: Exit, other: Exit) -> Bool {
+  world.exits.get(exit) is some(line)
+    and world.exits.get(other) is some(other_line)
+    and line <= other_line
+}
+
 pub fn walk(world: World, from: Zone, to: Zone) -> List<Exit>? {
   require from < world.names.size, to < world.names.size
   claim if result is some(steps) { is_walk(world, from, to, steps) }
   claim every other: List<Exit> {
     if is_walk(world, from, to, other) { result is some(steps) and steps.size <= other.size }
+  }
+
+  claim every other: List<Exit> {
+    if result is some(steps) and is_walk(world, from, to, other) and other.size == steps.size {
+      wins_tie(world, steps, other)
+    }
   }
 
   distances = distances_to(world, to)
@@ -33,6 +51,9 @@ pub fn walk(world: World, from: Zone, to: Zone) -> List<Exit>? {
     invariant here < world.names.size and distances[here] == left
     invariant distances[from] is some(whole) and whole == steps.size + left
     invariant is_walk(world, from, here, steps)
+    invariant every at in 0..steps.size {
+      is_best_step(world, distances, steps[at], left + steps.size - at - 1)
+    }
 
     left -= 1
     closer = leaving[here].filter(exit => distances[exit.to] == left)
@@ -41,7 +62,29 @@ pub fn walk(world: World, from: Zone, to: Zone) -> List<Exit>? {
     here = step.to
   }
 
+  prove every other: List<Exit> {
+    if is_walk(world, from, to, other) and other.size == steps.size {
+      wins_tie(world, steps, other)
+    }
+  } by {
+    prove every at in 0..steps.size {
+      if steps[..at] == other[..at] { is_no_later(world, steps[at], other[at]) }
+    } by {
+      no_walk_is_shorter(world, from, to, distances, other, at + 1)
+      prove steps[at].from == other[at].from
+    }
+  }
+
   steps
+}
+
+// No other exit from the step's zone gets as close to the goal by an earlier line.
+spec fn is_best_step(world: World, distances: [Size?], step: Exit, left: Int) -> Bool {
+  every exit, _ in world.exits {
+    if exit.from == step.from and distances.get(exit.to) is some(some(after)) and after <= left {
+      is_no_later(world, step, exit)
+    }
+  }
 }
 
 // Only the goal is no steps away, and no exit brings a player more than one step closer.

@@ -40,6 +40,7 @@ pub fn World.line_of(self, exit: Exit) -> Int {
 // The same zones, but with no exit that leads into one of these.
 pub fn World.avoiding(self, avoided: Set<Zone>) -> World {
   claim result.names == @names
+  claim every exit, line in result.exits { @exits.get(exit) == line }
   claim every exit: Exit {
     result.exits.has(exit) == (@exits.has(exit) and not avoided.has(exit.to))
   }
