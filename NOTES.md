@@ -62,7 +62,8 @@ None.
 - If avoiding zones leaves no route, every exit into one that the player can still get to is blamed,
   even if opening that zone wouldn't help. If there's no route anyway, what's avoided is ignored.
 - A route's heading counts as the summary does, as in "1,200 steps". Step numbers have no commas.
-- In the picture, both marks of a stair or portal stand out if it's on the route or to blame.
+- In the picture, both marks of a stair or portal stand out if it's on the route or to blame. The
+  legend gains keys for just the kinds of highlight that are used, and may take more rows for them.
 - The same table and options always give the same picture.
 - `--out` is replaced whole or not at all, and is refused if it names the table or an exact copy
   of it, since a table that comes through a pipe can't be told from a copy.

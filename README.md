@@ -4,6 +4,7 @@ Draws an online game's zone map as an SVG atlas, from nothing but a table of its
 stretch to make the zones fit, and each floor gets a panel. An exit that defies geometry becomes a
 pair of portal marks, with the reason written below the map. One-way passages have arrows, and areas
 with no way back are shaded red. In a browser, click a stair or portal mark to jump to its partner.
+It can also give a player directions from one zone to another.
 
 ## Running it
 Build it with `stet release -o out/atlas`. Then:
@@ -27,7 +28,7 @@ Each row is one exit, so a two-way passage takes two. A direction is one of the 
 up or down, in full or as initials. Every row needs all of its separators, and one that fills in only
 `from` is a zone with no exits. Other columns are ignored, and so is a line that's empty once tidied.
 
-Each row's `from`, `direction` and `to`, and the value of `--start`, are tidied in this order:
+Each row's `from`, `direction` and `to`, and each zone that an option names, are tidied in this order:
 1. These invisible characters are dropped: U+00AD, U+061C, U+200B, U+200E, U+200F, U+202A to U+202E,
    U+2060, U+2066 to U+2069, and U+FEFF.
 2. White space is trimmed from the ends. A name that still has a control character, a tab included, is
@@ -49,9 +50,44 @@ contradictions cost far more. With exits that lead anywhere at all on one floor,
 about 20 seconds and 8,000 about 45. Each contradiction's whole loop is kept in memory, so a road of
 16,000 zones that all have an impossible exit to its first takes several gigabytes.
 
+## Directions for a player
+`--from ZONE` and `--to ZONE` ask for a route. If only one is given, the other is the starting zone.
+`--avoid ZONE`, which may be repeated, names a closed zone that the route mustn't enter. It can't be
+one of the two ends. With `--report`, the route is all that's written:
+
+    $ out/atlas examples/saltmarsh.csv --report --from Balcony --to "Deep Lake" --avoid Cellar
+    Route from Balcony to Deep Lake, 6 steps
+      1. Balcony down to Smithy (line 32), by S3, one way
+      2. Smithy east to East Gate (line 22)
+      3. East Gate south to Mine Head (line 56)
+      4. Mine Head down to Mines (line 76), by S7
+      5. Mines south to Flooded Shaft (line 88)
+      6. Flooded Shaft down to Deep Lake (line 91), by S8, one way, point of no return
+
+The route takes the fewest exits, and a stair or a portal is one step. A step can have these notes:
+- `by S3` or `by P1` is the label of its stair or portal on the map.
+- `one way` means that no exit comes straight back.
+- `not the only exit north` means that the zone has another exit in the step's direction.
+- `point of no return` leads from a zone with a way back to the starting zone into one with none.
+
+No route is an answer too, so it exits with 0, and lists any exits that are to blame:
+
+    $ out/atlas examples/saltmarsh.csv --report --from "Castaway Isle"
+    No route from Castaway Isle to Market Square
+      Cut off by: Long Pier west to Riptide (line 72)
+
+- `Blocked` means that there would be a route with nothing avoided. These exits lead into an avoided
+  zone from one that the player can still reach.
+- `Cut off by` means that there's no route anyway. These exits lead from a zone that has a route to the
+  goal into one that has none, on a way to where the player is.
+
+In the picture, the same lines come first among the findings. The route is blue, and each zone that it
+leaves has the step's number. Exits to blame are magenta. The two ends and the avoided zones have a
+ring, and a tag that says "from", "to" or "avoid".
+
 ## How sure it is
 The proofs start from the zones and exits that were read. They stop at the cells, lines, pairs of
-marks and lists of names that are handed over to be written. They don't show that the command
+marks and lists of names or exits that are handed over to be written. They don't show that the command
 finishes, or that a check never raises a false alarm.
 
 **Proved**
@@ -61,6 +97,10 @@ finishes, or that a check never raises a false alarm.
 - A zone is found to have no way back exactly when no chain of exits leads from it to the start, and
   no way in exactly when none leads to it from the start. The two lists for the findings have those
   zones' names and no others. Putting them under their headings, and the shading, are only tested.
+- A route can be walked by the table's exits without entering an avoided zone. No such route is
+  shorter, and none that's as short has an earlier line where they first differ. The answer is "no
+  route" only when there's none.
+- With no route, the exits to blame are just those described above. Their order is only tested.
 
 **Checked on every run,** before anything is written. If a check fails, the command stops with exit
 code 101. It's proved that no atlas skips these checks, and that one which passes keeps these rules.
@@ -91,6 +131,9 @@ These are checked too, but nothing proves that their checks mean what's said her
   atlases and looks at the pixels. It's skipped if Chromium isn't installed.
 - The wording of the findings. Scripts hold every entry to the table, including the zones, directions
   and lines in each portal's reason.
+- A route's options, wording, notes and highlights, and that asking for one leaves the map and the other
+  findings as they were. test/routes.py works out each answer afresh and reads the picture back, and
+  test/rendered.py looks at the new colors, and at arrowheads and shade beside them.
 - That the checks above pass, on generated and large worlds.
 
 NOTES.md has the rules, and the choices made where the spec is silent.
