@@ -4,7 +4,7 @@ import ./compass { Direction }
 import ./journey { Journey }
 import ./marks
 import ./report { Section }
-import ./world { Exit, Zone }
+import ./world { Exit, World, Zone }
 
 pub fn section(atlas: Atlas, trip: Journey) -> Section {
   names = atlas.world.names
@@ -48,4 +48,13 @@ fn step_entries(atlas: Atlas, steps: [Exit]) -> List<Text> {
   }
 
   entries
+}
+
+// One line to paste into the game's chat. It needs no atlas, which can be slow to lay out.
+pub fn brief(world: World, trip: Journey) -> Text {
+  (from, to) = (world.names[trip.request.from], world.names[trip.request.to])
+  :route(steps) = trip.answer else return "There is no route from {from} to {to}."
+  if steps.is_empty() { return "You are already at {to}." }
+
+  "From {from}, go {report.walk_words(world, steps)}."
 }

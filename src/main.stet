@@ -20,6 +20,7 @@ data Options {
   out: cli.File?,  // save to this file instead of printing
   title: Text = "World map",  // the atlas's heading
   report: Bool,  // write the findings, or just the route, as text instead of drawing the atlas
+  brief: Bool,  // write just the route, as one line for the game's chat (needs --from or --to)
 }
 
 Options is cli.Cli {
@@ -64,6 +65,10 @@ fn find_zone_or(game: world.World, typed: Text?, otherwise: world.Zone) -> world
 // Returns none if no route is asked for.
 fn read_request(options: Options, game: world.World, start: world.Zone) -> Request? {
   if options.from is none and options.to is none {
+    if options.brief {
+      fail Failure { trouble: :bad_request, message: "--brief needs --from or --to" }
+    }
+
     if options.avoid.is_empty() { return none }
     fail Failure { trouble: :bad_request, message: "--avoid needs --from or --to" }
   }
@@ -109,8 +114,13 @@ fn run(options: Options) {
   refuse_to_replace_table(options, bytes)
   start = find_zone_or(game, options.start, 0)
   trip = read_request(options, game, start).map(request => journey.plan(game, request))
-  map = atlas.build(game, start)
-  output = if options.report { as_text(map, trip) } else { svg.draw(map, options.title, trip) }
+  output = if options.brief and trip is some(asked) {
+    "{directions.brief(game, asked)}\n"
+  } else {
+    map = atlas.build(game, start)
+    if options.report { as_text(map, trip) } else { svg.draw(map, options.title, trip) }
+  }
+
   io.save_or_print(options.out?.path(), add => add(output)) catch e {
     fail Failure { trouble: :lost_output, message: "the output wasn't written: {e}" }
   }

@@ -407,3 +407,104 @@ test "--avoid needs a route, and can't name one of its ends" with scenarios {
     expect report_on(river, "--from Keep --to Ford --avoid Gate").exit_code == 0
   })
 }
+
+fn brief_on(rows: Str, options: Str) -> CommandResult {
+  run_command("- --brief {options}", input: "from,direction,to\n{rows}")
+}
+
+fn one_line(line: Str) -> CommandResult { CommandResult { stdout: "{line}\n" } }
+
+const abyss = """
+  Gate,north,Harbor
+  Harbor,south,Gate
+  Harbor,down,Pit
+  Pit,down,Abyss
+  Abyss,up,Pit
+  Abyss,southwest,Blind Shore
+  Blind Shore,northeast,Abyss
+  """
+
+test "--brief joins steps that go the same way, but only those in a row" with scenarios {
+  with_tool(() => {
+    rows = """
+      Gate,east,Guild Row
+      Guild Row,west,Gate
+      Guild Row,east,Smithy
+      Smithy,west,Guild Row
+      Smithy,east,East Gate
+      East Gate,west,Smithy
+      East Gate,south,Mine Head
+      Mine Head,north,East Gate
+      Mine Head,east,Quarry
+      Quarry,west,Mine Head
+      """
+    expect brief_on(rows, "--to Quarry")
+      == one_line("From Gate, go east 3 times to East Gate, south to Mine Head, east to Quarry.")
+  })
+}
+
+test "--brief joins portals and stairs as it does corridors" with scenarios {
+  with_tool(() => {
+    ring = "Gate,east,Mill\nMill,east,Farm\nFarm,east,Fen\nFen,east,Gate\n"
+    expect brief_on(ring, "--from Farm --to Mill")
+      == one_line("From Farm, go east 3 times to Mill.")
+    expect brief_on(abyss, "--start Abyss --from Harbor")
+      == one_line("From Harbor, go down 2 times to Abyss.")
+  })
+}
+
+test "--brief writes a direction in full, and a count with no commas" with scenarios {
+  with_tool(() => {
+    road = List.filled_by(1000, zone => "Z{zone},NE,Z{zone + 1}\n").join("")
+    expect brief_on("{road}Z1000,up,Z0", "--to Z1000")
+      == one_line("From Z0, go northeast 1000 times to Z1000.")
+  })
+}
+
+test "--brief goes round an avoided zone, whatever --report and --title say" with scenarios {
+  with_tool(() => {
+    rows = """
+      Gate,east,Old Bridge
+      Old Bridge,west,Gate
+      Old Bridge,east,Keep
+      Keep,west,Old Bridge
+      Gate,south,Marsh
+      Marsh,north,Gate
+      Marsh,east,Reeds
+      Reeds,west,Marsh
+      Reeds,east,Ford
+      Ford,west,Reeds
+      Ford,north,Keep
+      Keep,south,Ford
+      """
+    expect brief_on(
+      rows,
+      "{each("", "--report", "--title River")} --from Keep --avoid 'Old Bridge'",
+    ) == one_line("From Keep, go south to Ford, west 2 times to Marsh, north to Gate.")
+  })
+}
+
+test "--brief says when the player is there already, or has no route" with scenarios {
+  with_tool(() => {
+    expect brief_on(abyss, "--from Pit --to Pit") == one_line("You are already at Pit.")
+    expect brief_on(abyss, "--from Abyss") == one_line("There is no route from Abyss to Gate.")
+    expect brief_on(abyss, "--to Abyss --avoid Pit")
+      == one_line("There is no route from Gate to Abyss.")
+  })
+}
+
+test "--brief needs a route" with scenarios {
+  with_tool(() => {
+    expect brief_on(abyss, each("", "--report", "--start Pit", "--avoid Pit"))
+      == refused(2, "--brief needs --from or --to")
+  })
+}
+
+test "--brief saves just its line, and never over the table" with scenarios {
+  with_tool(() => {
+    expect run_command("town.csv --brief --to Harbor -o chat.txt") == CommandResult {}
+    expect read_file("chat.txt") == "From Gate, go north to Harbor.\n"
+    expect run_command("town.csv --brief --to Harbor -o town.csv")
+      == refused(2, "--out would replace the table")
+  })
+}

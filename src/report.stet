@@ -89,21 +89,21 @@ fn reason_words(atlas: Atlas, reason: Reason) -> Text {
       is_forward = ring.any(step => step.direction.along(axis) > 0)
       heading = if is_forward { compass.forward(axis) } else { compass.forward(axis).opposite() }
       start = names[ring[0].from]
-      "Contradiction: from {start}, {walk_words(atlas, ring)} is a loop that goes {heading.name} but never {heading.opposite().name}."
+      "Contradiction: from {start}, {walk_words(atlas.world, ring)} is a loop that goes {heading.name} but never {heading.opposite().name}."
     }
   }
 }
 
-// Steps in one direction are told together, since a ring can be hundreds long. A ring may take a
+// Steps in one direction are told together, since a walk can be hundreds long. A ring may take a
 // one-way passage backward, and then it says so, since staff won't find that step in the table.
-fn walk_words(atlas: Atlas, steps: [Exit]) -> Text {
+pub fn walk_words(world: World, steps: [Exit]) -> Text {
   var legs = List<Text>()
-  for run in steps.chunks_by(step => (step.direction, atlas.world.exits.has(step))) {
+  for run in steps.chunks_by(step => (step.direction, world.exits.has(step))) {
     last = run[run.size - 1]
     times = if run.size > 1 { " {run.size} times" } else { "" }
     against = if run.size > 1 { " (against one-way exits)" } else { " (against a one-way exit)" }
-    caveat = if atlas.world.exits.has(last) { "" } else { against }
-    legs.push("{last.direction.name}{times} to {atlas.world.names[last.to]}{caveat}")
+    caveat = if world.exits.has(last) { "" } else { against }
+    legs.push("{last.direction.name}{times} to {world.names[last.to]}{caveat}")
   }
 
   legs.join(", ")
