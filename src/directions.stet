@@ -3,6 +3,7 @@ import ./atlas { Atlas }
 import ./compass { Direction }
 import ./journey { Journey }
 import ./marks
+import ./reach
 import ./report { Section }
 import ./world { Exit, World, Zone }
 
@@ -40,10 +41,7 @@ fn step_entries(atlas: Atlas, steps: [Exit]) -> List<Text> {
       entry.add(", not the only exit {step.direction.name}")
     }
 
-    if atlas.reach.has_way_back[step.from] and not atlas.reach.has_way_back[step.to] {
-      entry.add(", point of no return")
-    }
-
+    if atlas.reach.is_point_of_no_return(step) { entry.add(", point of no return") }
     entries.push(entry)
   }
 
@@ -51,10 +49,18 @@ fn step_entries(atlas: Atlas, steps: [Exit]) -> List<Text> {
 }
 
 // One line to paste into the game's chat. It needs no atlas, which can be slow to lay out.
-pub fn brief(world: World, trip: Journey) -> Text {
+pub fn brief(world: World, start: Zone, trip: Journey) -> Text {
   (from, to) = (world.names[trip.request.from], world.names[trip.request.to])
   :route(steps) = trip.answer else return "There is no route from {from} to {to}."
   if steps.is_empty() { return "You are already at {to}." }
 
-  "From {from}, go {report.walk_words(world, steps)}."
+  route = "From {from}, go {report.walk_words(world, steps)}."
+  step = point_of_no_return(world, start, steps) else return route
+  "{route} There is no way back to {world.names[start]} from {world.names[step.to]}."
+}
+
+// A route has at most one, since no zone beyond it has a way back either.
+fn point_of_no_return(world: World, start: Zone, steps: [Exit]) -> Exit? {
+  around_start = reach.around(world, start)
+  steps.first_where(step => around_start.is_point_of_no_return(step))
 }

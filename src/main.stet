@@ -115,7 +115,7 @@ fn run(options: Options) {
   start = find_zone_or(game, options.start, 0)
   trip = read_request(options, game, start).map(request => journey.plan(game, request))
   output = if options.brief and trip is some(asked) {
-    "{directions.brief(game, asked)}\n"
+    "{directions.brief(game, start, asked)}\n"
   } else {
     map = atlas.build(game, start)
     if options.report { as_text(map, trip) } else { svg.draw(map, options.title, trip) }

@@ -484,6 +484,27 @@ test "--brief goes round an avoided zone, whatever --report and --title say" wit
   })
 }
 
+test "--brief names the zone past a point of no return, even within a joined part" with scenarios {
+  with_tool(() => {
+    expect brief_on(abyss, "--to 'Blind Shore'") == one_line(
+      "From Gate, go north to Harbor, down 2 times to Abyss, southwest to Blind Shore."
+        + " There is no way back to Gate from Pit."
+    )
+  })
+}
+
+test "--brief's warning goes by the starting zone and the whole table" with scenarios {
+  with_tool(() => {
+    expect brief_on(abyss, "--from Harbor --to Pit")
+      == one_line("From Harbor, go down to Pit. There is no way back to Gate from Pit.")
+    expect brief_on(abyss, "--start Harbor --to Pit")
+      == one_line("From Harbor, go down to Pit. There is no way back to Harbor from Pit.")
+    expect brief_on(abyss, "--from Pit --to Abyss") == one_line("From Pit, go down to Abyss.")
+    expect brief_on("{abyss}\nAbyss,east,Gate", "--from Harbor --to Pit --avoid Abyss")
+      == one_line("From Harbor, go down to Pit.")
+  })
+}
+
 test "--brief says when the player is there already, or has no route" with scenarios {
   with_tool(() => {
     expect brief_on(abyss, "--from Pit --to Pit") == one_line("You are already at Pit.")

@@ -5,6 +5,10 @@ import ./world { Exit, World, Zone }
 
 pub data Reach { has_way_in: List<Bool>, has_way_back: List<Bool> }
 
+pub fn Reach.is_point_of_no_return(self, step: Exit) -> Bool {
+  @has_way_back[step.from] and not @has_way_back[step.to]
+}
+
 spec data Steps { count: Int }
 
 // Whether some chain of the table's exits, however long, leads from one zone to the other.
