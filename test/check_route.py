@@ -115,8 +115,26 @@ def check_in_picture(picture):
     assert all(int(text.get("x")) < int(picture.elements[0].get("width")) for text in findings)
 
 
+def brief_line(table, request, kind, steps):
+    if kind != "Route":
+        return f"There is no route from {request.here} to {request.there}."
+    if request.here == request.there:
+        return f"You are already at {request.here}."
+    parts, count = [], 0
+    for number, (_, way, end) in enumerate(steps, start=1):
+        count += 1
+        if number == len(steps) or steps[number][1] != way:
+            parts.append(f"{way} to {end}" if count == 1 else f"{way} {count} times to {end}")
+            count = 0
+    warnings = [
+        f"There is no way back to {table.start} from {end}."
+        for start, _, end in steps if start in table.way_back and end not in table.way_back
+    ]
+    return " ".join([f"From {request.here}, go {', '.join(parts)}.", *warnings])
+
+
 def check_report(plain, table, request):
-    """Asks about the world that `draw_and_check` last drew. Returns what it should say, and does."""
+    """Asks about the world that `draw_and_check` last drew. Checks --brief too, and returns the report."""
     kind, exits = answer(table, request)
     ends = f"from {request.here} to {request.there}"
     if kind == "Route":
@@ -124,6 +142,8 @@ def check_report(plain, table, request):
     else:
         title, entries = f"No route {ends}", [f"{kind}: {exit_words(table, exit)}" for exit in exits]
     assert run("--start", table.start, *request.options(), "--report") == "\n  ".join([title, *entries]) + "\n", request
+    line = run("--start", table.start, *request.options(), "--brief")
+    assert line == brief_line(table, request, kind, exits) + "\n", request
     return kind, exits, title, entries
 
 

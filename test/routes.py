@@ -1,5 +1,5 @@
 #!/usr/bin/env python3
-"""Asks the built program for routes through made-up worlds, and checks each report and picture."""
+"""Asks the built program for routes through made-up worlds, and checks each report, line and picture."""
 import random
 import sys
 
