@@ -5,6 +5,7 @@ import ./journey { Journey }
 import ./marks
 import ./reach
 import ./report { Section }
+import ./shortest
 import ./world { Exit, World, Zone }
 
 pub fn section(atlas: Atlas, trip: Journey) -> Section {
@@ -61,6 +62,22 @@ pub fn brief(world: World, start: Zone, trip: Journey) -> Text {
 
 // A route has at most one, since no zone beyond it has a way back either.
 fn point_of_no_return(world: World, start: Zone, steps: [Exit]) -> Exit? {
+  require start < world.names.size
+  claim if result is some(step) {
+    steps.has(step)
+      and reach.leads(world, step.from, start)
+      and not reach.leads(world, step.to, start)
+  }
+
+  // Nobody who has a way back is stranded without a warning.
+  claim every from: Zone, to: Zone {
+    if result is none
+        and shortest.is_walk(world, from, to, steps)
+        and reach.leads(world, from, start) {
+      reach.leads(world, to, start)
+    }
+  }
+
   around_start = reach.around(world, start)
   steps.first_where(step => around_start.is_point_of_no_return(step))
 }

@@ -98,7 +98,7 @@ fn reason_words(atlas: Atlas, reason: Reason) -> Text {
 // one-way passage backward, and then it says so, since staff won't find that step in the table.
 pub fn walk_words(world: World, steps: [Exit]) -> Text {
   var legs = List<Text>()
-  for run in steps.chunks_by(step => (step.direction, world.exits.has(step))) {
+  for run in straight_runs(world, steps) {
     last = run[run.size - 1]
     times = if run.size > 1 { " {run.size} times" } else { "" }
     against = if run.size > 1 { " (against one-way exits)" } else { " (against a one-way exit)" }
@@ -107,6 +107,15 @@ pub fn walk_words(world: World, steps: [Exit]) -> Text {
   }
 
   legs.join(", ")
+}
+
+fn straight_runs(world: World, steps: [Exit]) -> List<[Exit]> {
+  claim result.flat_map(run => run) == steps
+  claim every run in result {
+    run.size > 0 and every step in run { step.direction == run[0].direction }
+  }
+
+  steps.chunks_by(step => (step.direction, world.exits.has(step)))
 }
 
 fn names_with_no_way_back(atlas: Atlas) -> List<Text> {
