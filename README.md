@@ -85,6 +85,17 @@ In the picture, the same lines come first among the findings. The route is blue,
 leaves has the step's number. Exits to blame are magenta. The two ends and the avoided zones have a
 ring, and a tag that says "from", "to" or "avoid".
 
+`--brief` writes the same route as one line to paste into the game's chat, in place of the picture or
+the report. It needs `--from` or `--to`, and `--report` and `--title` make no difference to it.
+
+    $ out/atlas examples/saltmarsh.csv --brief --to Mines
+    From Market Square, go east 3 times to East Gate, south to Mine Head, down to Mines.
+
+Steps in a row that go the same way are joined, stairs and portals too. There are no notes, but a point
+of no return adds a sentence, such as `There is no way back to Market Square from Deep Lake.` The other
+answers are `You are already at Gate.` and `There is no route from Wreck to Gate.` No map is laid out,
+so contradictions don't slow it down.
+
 ## How sure it is
 The proofs start from the zones and exits that were read. They stop at the cells, lines, pairs of
 marks and lists of names or exits that are handed over to be written. They don't show that the command
@@ -101,6 +112,10 @@ finishes, or that a check never raises a false alarm.
   shorter, and none that's as short has an earlier line where they first differ. The answer is "no
   route" only when there's none.
 - With no route, the exits to blame are just those described above. Their order is only tested.
+- Grouping steps into the parts of `--brief`'s line loses, adds and reorders none, and each part's steps
+  all go one way. That the parts are as long as they can be, and writing them out, are only tested.
+- If a route leads from a zone with a way back to the start to one with none, `--brief` finds a step to
+  warn of, and any step that it finds is a point of no return. The sentence is only tested.
 
 **Checked on every run,** before anything is written. If a check fails, the command stops with exit
 code 101. It's proved that no atlas skips these checks, and that one which passes keeps these rules.
@@ -116,7 +131,8 @@ These are checked too, but nothing proves that their checks mean what's said her
 - Each corridor's line runs from the side that its exit names to the opposite side of the next zone,
   and never turns back.
 
-`--report` draws no lines, so it leaves out the two checks on them.
+`--report` draws no lines, so it leaves out the two checks on them. `--brief` makes no map, so it has
+none of these checks.
 
 **Only tested**
 - Reading the table, and that `--out` is replaced whole and never over the table.
@@ -134,6 +150,7 @@ These are checked too, but nothing proves that their checks mean what's said her
 - A route's options, wording, notes and highlights, and that asking for one leaves the map and the other
   findings as they were. test/routes.py works out each answer afresh and reads the picture back, and
   test/rendered.py looks at the new colors, and at arrowheads and shade beside them.
+- That `--brief`'s line, as written, tells the report's route. The scripts hold both to one answer.
 - That the checks above pass, on generated and large worlds.
 
 NOTES.md has the rules, and the choices made where the spec is silent.
