@@ -97,33 +97,40 @@ answers are `You are already at Gate.` and `There is no route from Wreck to Gate
 so contradictions don't slow it down.
 
 ## How sure it is
-The proofs start from the zones and exits that were read. They stop at the cells, lines, pairs of
-marks and lists of names or exits that are handed over to be written. They don't show that the command
+The proofs cover what's worked out from the zones and exits. Reading the table and the options is only
+tested, and so is writing the answers as a picture or as words. Nothing proves that the command
 finishes, or that a check never raises a false alarm.
+
+A passage is an exit together with the one that comes straight back, if there is one.
 
 **Proved**
 - Each exit belongs to exactly one passage, and no passage adds an exit. Each passage gets either one
-  corridor's line or one pair of marks.
+  corridor or one pair of marks.
 - A passage is one-way exactly when the table has no exit that comes straight back.
 - A zone is found to have no way back exactly when no chain of exits leads from it to the start, and
-  no way in exactly when none leads to it from the start. The two lists for the findings have those
-  zones' names and no others. Putting them under their headings, and the shading, are only tested.
+  no way in exactly when none leads to it from the start. Shading those zones, and listing them under
+  the right heading, are only tested.
 - A route can be walked by the table's exits without entering an avoided zone. No such route is
-  shorter, and none that's as short has an earlier line where they first differ. The answer is "no
-  route" only when there's none.
+  shorter, and none that's as short has an earlier table line where they first differ. The answer is
+  "no route" only when there's none. Where a zone has two exits in one direction, this assumes that
+  the player can take the one that the route means.
 - With no route, the exits to blame are just those described above. Their order is only tested.
-- Grouping steps into the parts of `--brief`'s line loses, adds and reorders none, and each part's steps
-  all go one way. That the parts are as long as they can be, and writing them out, are only tested.
-- If a route leads from a zone with a way back to the start to one with none, `--brief` finds a step to
-  warn of, and any step that it finds is a point of no return. The sentence is only tested.
+- When `--brief` joins steps, it loses, adds and reorders none, and joins only those that go the same
+  way. That it joins all that it can is only tested.
+- If a route takes away a player's way back to the start, `--brief` finds a point of no return to warn
+  of, and it never picks a step that isn't one.
 
-**Checked on every run,** before anything is written. If a check fails, the command stops with exit
-code 101. It's proved that no atlas skips these checks, and that one which passes keeps these rules.
+A way back or a way in counts even if it leads through an avoided zone.
+
+**Checked whenever a map is laid out,** before anything is written. If a check fails, the command stops
+with exit code 101. It's proved that no map skips these checks, and that one which passes keeps these
+rules.
 - No two zones share a cell.
 - The cells at the ends of every corridor and stair lie in its stated direction.
 - No two corridors use the same side or corner of a zone.
 - No map at all could draw every exit of a loop that's given as a contradiction.
-- No portal is needless. However the zones were moved, it couldn't join the corridors and stairs.
+- No portal could become a corridor or a stair, however the zones were moved, while the map keeps the
+  corridors and stairs that it has. A different choice of portals may still need fewer.
 - No corridor's line, straight or bent, comes within 3 pixels of a zone other than its own two.
 
 These are checked too, but nothing proves that their checks mean what's said here.
@@ -141,8 +148,8 @@ none of these checks.
 - The SVG. Scripts read it back, for worlds with chosen starts and with zones that have no exits. They
   check that each exit is there once, that boxes don't overlap, that corridors point the right way and
   miss other zones, and that arrowheads and shade are just where the table calls for them.
-- That corridors don't hide each other. In the scripts' worlds no two share a track, and in the small
-  ones at least half of each is in view. Two that cross at a shallow angle can have a long bridge.
+- That corridors can be told apart. In the scripts' worlds no two share a track, and in the small ones
+  at least half of each is in view. In other worlds, a shallow crossing can hide most of a corridor.
 - That arrowheads, shade and the zones' colors can be seen. test/rendered.py has Chromium paint some
   atlases and looks at the pixels. It's skipped if Chromium isn't installed.
 - The wording of the findings. Scripts hold every entry to the table, including the zones, directions
