@@ -95,3 +95,63 @@ These could hurt a user, but may be as the owner wants them.
    the picture is 27 million pixels wide.
 6. **Many long contradictions take gigabytes,** as README.md says. A road of 16,000 zones, each with an
    exit up to the first, took 2.4 GB for `--report`.
+
+## 2027-01-07, second review, at 30755f6
+
+One new bug was found: two passages can cost a world its floors. No code has changed since the review
+above, so its two bugs are still open.
+
+### What was tried
+- 1,870 generated worlds of 60 to 800 zones, with long names, up to six floors, a chosen start and a
+  route, read back by the checks in test/. There was no panic, lost exit or wrong route.
+- About 3,000 grids, on one to three floors, with up to ten passages that are mistyped, wrap around or
+  join two floors. Nearly all got about one portal for each, or fewer. The bug is the exception.
+- Times for shuffled and sorted rows, a ring or a mistyped grid of 100,000 zones, as many zones with no
+  exits or an exit to themselves, and a name of 100,000 words. None took over 2 s.
+- Clicks in Chromium on every mark of two atlases. Each brought its partner into view.
+- Names and titles with characters that XML forbids, and wide letters. Every picture was valid, and only
+  a run of ten arrows, long dashes or emoji spilled out of its box.
+- `--out` when killed, over a size limit, from two runs at once, and as a hard link, a named pipe and a
+  private file. It was never left half written.
+- README.md's `stet release` in a fresh clone, options that are empty or repeated, and line numbers
+  after a cell of several lines.
+
+### Bug 1: two passages between floors turn every stair into a portal, and merge the floors
+**Input.** The table that this prints, with or without `--report`. It has two floors of 20 by 20 and 16
+stairs. Its last four rows are a ramp, two zones wide, that leads east from one floor to the other.
+
+    def both(a, go, back, b): print(f"{a},{go},{b}\n{b},{back},{a}")
+    print("from,direction,to")
+    for f in "AB":
+        for y, x in (divmod(i, 20) for i in range(400)):
+            if x < 19: both(f"{f} {x} {y}", "E", "W", f"{f} {x+1} {y}")
+            if y < 19: both(f"{f} {x} {y}", "S", "N", f"{f} {x} {y+1}")
+            if f == "A" and x % 5 == y % 5 == 0: both(f"A {x} {y}", "U", "D", f"B {x} {y}")
+    for y in 0, 1: both(f"A 19 {y}", "E", "W", f"B 0 {y}")
+
+**Right answer.** Two floors, 16 stairs, and the ramp's two passages as portals. SPEC.md "splits floors
+into panels" and replaces "a few" exits. Without the last two rows, the program does give two floors
+and one portal.
+
+**What it did.** It wrote `800 zones, 3,076 exits, 1 floor, 16 portals`. Both floors are in one panel,
+no stair is left, and each of the 16 is listed as a contradiction, so staff are sent to the wrong rows.
+It was the same in each of 100 shuffles of the rows.
+
+NOTES.md allows that the fewest portals may be missed, and each reason is true. It's listed as a bug
+because the map loses a floor, and the excess grows with the world:
+
+| World | Portals | Enough |
+|-|-|-|
+| As above, but 30 by 30, with 36 stairs | 36 | 2 |
+| 30 by 30, with a stair at every zone, and all stairs listed last | 900 | 2 |
+| Three patchy floors of 12 by 12, with three random typos (1 of 600 such worlds) | 17 | 3 |
+
+### For the owner to decide
+1. **A table that's filtered on its way in can be overwritten.** `head -n -2 t.csv | atlas - -o t.csv`
+   exits with 0, and t.csv is then a picture. That keeps the rule in NOTES.md, but README.md says that
+   `--out` is "never over the table". Another table that's named as `--out` is replaced too.
+2. **A second `--to` silently replaces the first,** though `--avoid` adds up. `--to Harbor --to Mill`
+   gives a route to Mill that needn't pass Harbor.
+3. **On a wide map, the picture spreads a route's steps sideways.** On a two-way grid of 30 by 30, a
+   route of 8 steps has one step in each column, about 590 pixels apart and each under its own heading.
+   A window 1,200 pixels wide shows two steps at a time. `--report` is unaffected.
