@@ -453,6 +453,52 @@ test "--brief joins portals and stairs as it does corridors" with scenarios {
   })
 }
 
+test "--brief names the zone to pick where two exits go the same way" with scenarios {
+  with_tool(() => {
+    rows = "Gate,east,Lava\nGate,east,Road\nRoad,east,Mill\nMill,west,Road\nRoad,west,Gate\n"
+    expect brief_on(rows, "--to Mill --avoid Lava")
+      == one_line("From Gate, go east to Road, east to Mill.")
+  })
+}
+
+test "--brief's part ends with a fork, and a repeated row isn't one" with scenarios {
+  with_tool(() => {
+    rows = """
+      Gate,east,Lane
+      Lane,west,Gate
+      Lane,east,Bog
+      Lane,east,Ford
+      Ford,west,Lane
+      Ford,east,Farm
+      Ford,e,Farm
+      Farm,west,Ford
+      Farm,east,Mill
+      Mill,west,Farm
+      """
+    expect brief_on(rows, "--to Mill")
+      == one_line("From Gate, go east 2 times to Ford, east 2 times to Mill.")
+  })
+}
+
+test "--brief names the zone to pick among stairs too" with scenarios {
+  with_tool(() => {
+    rows = """
+      Gate,down,Cellar
+      Cellar,up,Gate
+      Gate,down,Well
+      Well,up,Gate
+      Cellar,down,Crypt
+      Crypt,down,Pit
+      Crypt,down,Abyss
+      Abyss,north,Shore
+      """
+    expect brief_on(rows, "--to Shore") == one_line(
+      "From Gate, go down to Cellar, down 2 times to Abyss, north to Shore."
+        + " There is no way back to Gate from Crypt."
+    )
+  })
+}
+
 test "--brief writes a direction in full, and a count with no commas" with scenarios {
   with_tool(() => {
     road = List.filled_by(1000, zone => "Z{zone},NE,Z{zone + 1}\n").join("")
