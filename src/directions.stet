@@ -55,9 +55,34 @@ pub fn brief(world: World, start: Zone, trip: Journey) -> Text {
   :route(steps) = trip.answer else return "There is no route from {from} to {to}."
   if steps.is_empty() { return "You are already at {to}." }
 
-  route = "From {from}, go {report.walk_words(world, steps)}."
+  route = "From {from}, go {report.walk_words(world, parts(world, steps))}."
   step = point_of_no_return(world, start, steps) else return route
   "{route} There is no way back to {world.names[start]} from {world.names[step.to]}."
+}
+
+// The runs of steps that the line tells together, each by its direction, its count and its last
+// zone.
+fn parts(world: World, steps: [Exit]) -> List<[Exit]> {
+  claim result.flat_map(part => part) == steps
+  claim every part in result {
+    part.size > 0 and every step in part { step.direction == part[0].direction }
+  }
+
+  claim every part in result { leaves_no_choice(world, part) }
+
+  steps.chunks_by(step => step.direction)
+}
+
+// Whether a player who is told just a part's direction, count and last zone has to take its steps.
+spec fn leaves_no_choice(world: World, part: [Exit]) -> Bool {
+  every taken: List<Exit>, from: Zone, to: Zone {
+    if shortest.is_walk(world, from, to, part)
+        and shortest.is_walk(world, from, to, taken)
+        and taken.size == part.size
+        and every step in taken { step.direction == part[0].direction } {
+      taken == part
+    }
+  }
 }
 
 // A route has at most one, since no zone beyond it has a way back either.

@@ -89,16 +89,17 @@ fn reason_words(atlas: Atlas, reason: Reason) -> Text {
       is_forward = ring.any(step => step.direction.along(axis) > 0)
       heading = if is_forward { compass.forward(axis) } else { compass.forward(axis).opposite() }
       start = names[ring[0].from]
-      "Contradiction: from {start}, {walk_words(atlas.world, ring)} is a loop that goes {heading.name} but never {heading.opposite().name}."
+      walk = walk_words(atlas.world, straight_runs(atlas.world, ring))
+      "Contradiction: from {start}, {walk} is a loop that goes {heading.name} but never {heading.opposite().name}."
     }
   }
 }
 
-// Steps in one direction are told together, since a walk can be hundreds long. A ring may take a
+// The steps of each run are told together, since a walk can be hundreds long. A ring may take a
 // one-way passage backward, and then it says so, since staff won't find that step in the table.
-pub fn walk_words(world: World, steps: [Exit]) -> Text {
+pub fn walk_words(world: World, runs: [[Exit]]) -> Text {
   var legs = List<Text>()
-  for run in straight_runs(world, steps) {
+  for run in runs {
     last = run[run.size - 1]
     times = if run.size > 1 { " {run.size} times" } else { "" }
     against = if run.size > 1 { " (against one-way exits)" } else { " (against a one-way exit)" }

@@ -1,5 +1,6 @@
 """Holds a route to the table. The answer is worked out here, without the program's help."""
 import collections
+import re
 
 from check_findings import check_same_below_map, counted, exit_words, read_report
 from check_picture import SVG, Picture, box_of, check_layers, classes, contains, edges_of, grown, run
@@ -133,6 +134,19 @@ def brief_line(table, request, kind, steps):
     return " ".join([f"From {request.here}, go {', '.join(parts)}.", *warnings])
 
 
+def obey(table, here, line):
+    """Returns the steps of a player who has nothing but the line to go by, and must never have to guess."""
+    onward, steps = links((exit[:2], exit) for exit in table.line_of), []
+    words = line.removeprefix(f"From {here}, go").split(".")[0]
+    for way, times, end in re.findall(r" (\w+)(?: (\d+) times)? to (.+?)(?:,(?= \w+(?: \d+ times)? to )|$)", words):
+        for left in reversed(range(int(times or 1))):
+            choices = [exit for exit in onward[here, way] if left or exit[2] == end]
+            assert len(choices) == 1, f"at {here} there are {len(choices)} ways to obey: {line}"
+            steps += choices
+            here = steps[-1][2]
+    return steps
+
+
 def check_report(plain, table, request):
     """Asks about the world that `draw_and_check` last drew. Checks --brief too, and returns the report."""
     kind, exits = answer(table, request)
@@ -143,6 +157,7 @@ def check_report(plain, table, request):
         title, entries = f"No route {ends}", [f"{kind}: {exit_words(table, exit)}" for exit in exits]
     assert run("--start", table.start, *request.options(), "--report") == "\n  ".join([title, *entries]) + "\n", request
     line = run("--start", table.start, *request.options(), "--brief")
+    assert kind != "Route" or obey(table, request.here, line) == exits, request
     assert line == brief_line(table, request, kind, exits) + "\n", request
     return kind, exits, title, entries
 
