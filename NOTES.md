@@ -1,9 +1,7 @@
 # Notes
 
 ## Open questions
-- Should `--brief` warn of a fork? If a zone has two exits east, "east 3 times to Mill" doesn't say
-  which to take, and the other may lead into a trap or an avoided zone. The ticket joins portals and
-  wants no notes, so for now only the report and the picture say "not the only exit east".
+None.
 
 ## Rules that must always hold
 1. No two zones share a cell.
@@ -21,7 +19,8 @@
     shorter. "No route" is said only when there's none.
 11. Asking for a route changes neither the map's layout, nor its portals, nor its other findings.
 12. With no route asked for, the picture and the report have no trace of routes, even in the legend.
-13. The line that `--brief` writes tells the same route as the report, with no step lost or added.
+13. The line that `--brief` writes tells the same route as the report, with no step lost or added. A
+    player who obeys it can walk only that route.
 
 ## Other rules
 - The table is CSV with the columns `from`, `direction` and `to`, and one exit in each row.
@@ -66,8 +65,9 @@
   even if opening that zone wouldn't help. If there's no route anyway, what's avoided is ignored.
 - A route's heading counts as the summary does, as in "1,200 steps". Step numbers have no commas, and
   nor do the counts in `--brief`.
-- In `--brief`, only a change of direction starts a new part. A point of no return doesn't, so the
-  second sentence may name a zone that the first passes over.
+- In `--brief`, a point of no return doesn't end a part, so the second sentence may name a zone that
+  the first passes over.
+- A contradiction's loop joins steps that go the same way, even where a zone has another such exit.
 - `--brief` has no second sentence for a player who already has no way back, since no step loses it.
 - In the picture, both marks of a stair or portal stand out if it's on the route or to blame. The
   legend gains keys for just the kinds of highlight that are used, and may take more rows for them.

@@ -91,10 +91,11 @@ the report. It needs `--from` or `--to`, and `--report` and `--title` make no di
     $ out/atlas examples/saltmarsh.csv --brief --to Mines
     From Market Square, go east 3 times to East Gate, south to Mine Head, down to Mines.
 
-Steps in a row that go the same way are joined, stairs and portals too. There are no notes, but a point
-of no return adds a sentence, such as `There is no way back to Market Square from Deep Lake.` The other
-answers are `You are already at Gate.` and `There is no route from Wreck to Gate.` No map is laid out,
-so contradictions don't slow it down.
+Steps in a row that go the same way are joined, stairs and portals too. But a part ends with any step
+that the report marks `not the only exit`, so that it names the zone to pick, as in `go east to Road,
+east to Mill`. There are no notes, but a point of no return adds a sentence, such as `There is no way
+back to Market Square from Deep Lake.` The other answers are `You are already at Gate.` and `There is no
+route from Wreck to Gate.` No map is laid out, so contradictions don't slow it down.
 
 ## How sure it is
 The proofs cover what's worked out from the zones and exits. Reading the table and the options is only
@@ -116,7 +117,8 @@ A passage is an exit together with the one that comes straight back, if there is
   the player can take the one that the route means.
 - With no route, the exits to blame are just those described above. Their order is only tested.
 - When `--brief` joins steps, it loses, adds and reorders none, and joins only those that go the same
-  way. That it joins all that it can is only tested.
+  way. A part's direction, count and last zone fit no other walk from where it starts. That it joins
+  all that it can is only tested.
 - If a route takes away a player's way back to the start, `--brief` finds a point of no return to warn
   of, and it never picks a step that isn't one.
 
@@ -157,7 +159,8 @@ none of these checks.
 - A route's options, wording, notes and highlights, and that asking for one leaves the map and the other
   findings as they were. test/routes.py works out each answer afresh and reads the picture back, and
   test/rendered.py looks at the new colors, and at arrowheads and shade beside them.
-- That `--brief`'s line, as written, tells the report's route. The scripts hold both to one answer.
+- That `--brief`'s line, as written, tells the report's route. The scripts hold both to one answer, and
+  obey the line as a player would.
 - That the checks above pass, on generated and large worlds.
 
 NOTES.md has the rules, and the choices made where the spec is silent.

@@ -30,23 +30,44 @@ fn blame(atlas: Atlas, cause: Str, exits: [Exit]) -> List<Text> {
 
 fn step_entries(atlas: Atlas, steps: [Exit]) -> List<Text> {
   labels = marks.labels(atlas)
-  var exits_that_way = Map<(Zone, Direction), Int>()
-  for exit, _ in atlas.world.exits { exits_that_way.increment((exit.from, exit.direction)) }
-
+  forks = forks_of(atlas.world)
   var entries = List<Text>()
   for index, step in steps {
     var entry = "{index + 1}. {report.exit_words(atlas, step)}"
     if labels.get(step) is some(label) { entry.add(", by {label}") }
     if not atlas.world.exits.has(step.reversed()) { entry.add(", one way") }
-    if exits_that_way.get((step.from, step.direction)) != 1 {
-      entry.add(", not the only exit {step.direction.name}")
-    }
+    if forks.has(step.way_out()) { entry.add(", not the only exit {step.direction.name}") }
 
     if atlas.reach.is_point_of_no_return(step) { entry.add(", point of no return") }
     entries.push(entry)
   }
 
   entries
+}
+
+// Each zone and direction that has more than one exit.
+fn forks_of(world: World) -> Set<(Zone, Direction)> {
+  claim every exit, _ in world.exits {
+    if not result.has(exit.way_out()) { is_only_exit(world, exit) }
+  }
+
+  var last_ends = Map<(Zone, Direction), Zone>(), forks = Set<(Zone, Direction)>()
+  for exit, _ in world.exits { last_ends[exit.way_out()] = exit.to }
+  for exit, _ in world.exits {
+    invariant every done, _ in world.exits {
+      _rest.has(done) or last_ends.get(done.way_out()) == done.to or forks.has(done.way_out())
+    }
+
+    if last_ends.get(exit.way_out()) != exit.to { forks.add(exit.way_out()) }
+  }
+
+  forks
+}
+
+spec fn is_only_exit(world: World, exit: Exit) -> Bool {
+  every other, _ in world.exits {
+    if other.from == exit.from and other.direction == exit.direction { other == exit }
+  }
 }
 
 // One line to paste into the game's chat. It needs no atlas, which can be slow to lay out.
@@ -70,7 +91,23 @@ fn parts(world: World, steps: [Exit]) -> List<[Exit]> {
 
   claim every part in result { leaves_no_choice(world, part) }
 
-  steps.chunks_by(step => step.direction)
+  forks = forks_of(world)
+  var found = List<[Exit]>(), first = 0
+  for at, step in steps {
+    invariant first <= at and found.flat_map(part => part) == steps[..first]
+    invariant if first < at { at < steps.size }
+    invariant every earlier in first..at {
+      steps[earlier].direction == steps[at].direction and not forks.has(steps[earlier].way_out())
+    }
+
+    goes_on = steps.get(at + 1)?.direction == step.direction
+    if goes_on and not forks.has(step.way_out()) { continue }
+    proof only_the_last_step_forks(world, steps[first..at + 1])
+    found.push(steps[first..at + 1])
+    first = at + 1
+  }
+
+  found
 }
 
 // Whether a player who is told just a part's direction, count and last zone has to take its steps.
@@ -83,6 +120,43 @@ spec fn leaves_no_choice(world: World, part: [Exit]) -> Bool {
       taken == part
     }
   }
+}
+
+proof fn only_the_last_step_forks(world: World, part: [Exit]) {
+  require part.size > 0, every step in part { step.direction == part[0].direction }
+  require every at in 0..part.size - 1 {
+    if world.exits.has(part[at]) { is_only_exit(world, part[at]) }
+  }
+
+  claim leaves_no_choice(world, part)
+
+  prove every taken: List<Exit>, from: Zone, to: Zone {
+    if shortest.is_walk(world, from, to, part)
+        and shortest.is_walk(world, from, to, taken)
+        and taken.size == part.size
+        and every step in taken { step.direction == part[0].direction } {
+      taken == part
+    }
+  } by {
+    stays_in_step(world, from, to, part, taken, part.size)
+  }
+}
+
+proof fn stays_in_step(
+  world: World,
+  from: Zone,
+  to: Zone,
+  part: [Exit],
+  taken: [Exit],
+  count: Int,
+) {
+  require 0 <= count <= part.size, taken.size == part.size
+  require shortest.is_walk(world, from, to, part), shortest.is_walk(world, from, to, taken)
+  require every at in 0..part.size { taken[at].direction == part[at].direction }
+  require every at in 0..part.size - 1 { is_only_exit(world, part[at]) }
+  claim every at in 0..count { taken[at] == part[at] }
+
+  if count > 0 { stays_in_step(world, from, to, part, taken, count - 1) }
 }
 
 // A route has at most one, since no zone beyond it has a way back either.

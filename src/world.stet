@@ -18,6 +18,9 @@ pub fn Exit.facing_forward(self, axis: Axis) -> Exit {
   if @direction.along(axis) < 0 { @reversed() } else { self }
 }
 
+// All that a player has to go by, unless they're told where the exit leads.
+pub fn Exit.way_out(self) -> (Zone, Direction) { (@from, @direction) }
+
 pub fn Exit.ends(self) -> (Int, Int) { (@from, @to) }
 
 pub type World {

@@ -122,9 +122,10 @@ def brief_line(table, request, kind, steps):
     if request.here == request.there:
         return f"You are already at {request.here}."
     parts, count = [], 0
-    for number, (_, way, end) in enumerate(steps, start=1):
+    sides = collections.Counter(exit[:2] for exit in table.line_of)
+    for number, (start, way, end) in enumerate(steps, start=1):
         count += 1
-        if number == len(steps) or steps[number][1] != way:
+        if number == len(steps) or steps[number][1] != way or sides[start, way] > 1:
             parts.append(f"{way} to {end}" if count == 1 else f"{way} {count} times to {end}")
             count = 0
     warnings = [
