@@ -44,6 +44,34 @@ test "a table that's missing or wrong is refused" with scenarios {
   })
 }
 
+const stray_quote = "a stray quote may have swallowed a row"
+
+test "ditto marks that swallow a row are refused, with the line where they begin" with scenarios {
+  with_tool(() => {
+    commas = "from,direction,to,note\nGate,n,Harbor,ok\nHarbor,e,Mill,\"\nHarbor,s,Gate,\"\nMill,w,Harbor,\n"
+    expect run_command("- --report", input: commas) == refused(1, "line 3: {stray_quote}")
+
+    tabs = "from\tnote\tdirection\tto\nGate\tok\tn\tHarbor\nHarbor\tok\te\tMill\n"
+      + "Mill\t\"\tw\tHarbor\nHarbor\t\"\ts\tGate\n"
+    expect run_command("- --brief --to Mill", input: tabs) == refused(1, "line 4: {stray_quote}")
+  })
+}
+
+test "a note may have several lines, or many separators" with scenarios {
+  with_tool(() => {
+    noted = "from,direction,to,note\nGate,n,Harbor,\"wet, dark\nand cold, too\"\n"
+      + "Harbor,s,Gate,\"nets, rope, tar, fish\"\nHarbor,e,Mill,\nMill,w,Harbor,\n"
+    expect run_command("- --report --to Mill", input: noted) == CommandResult {
+      stdout: """
+        Route from Gate to Mill, 2 steps
+          1. Gate north to Harbor (line 2)
+          2. Harbor east to Mill (line 5)
+
+        """,
+    }
+  })
+}
+
 test "the start can be chosen" with scenarios {
   with_tool(() => {
     expect run_command("town.csv --report --start Mines").stdout
