@@ -1,3 +1,4 @@
+import random
 import unicode
 
 fn refusal(text: Str) -> Text {
@@ -55,6 +56,39 @@ test "other columns never change the world" (separator: Separator, extras: List<
   }
 
   expect read_table(rows.map(row => row.join(separator.text)).join("\n")) == read_table(plain)
+}
+
+type NoteCount = Int where 0 <= it <= 5
+
+// Some columns are full of stray quotes, as when each row's notes repeat those above.
+test "no row is lost, wherever quotes are typed" (
+  separator: Separator,
+  notes: NoteCount,
+  seed: u16,
+) {
+  var rng = random.new(seed)
+  var headings = List<Text>.filled(notes, "note") + ["from", "direction", "to"]
+  rng.shuffle(edit headings)
+  remarks: List<Text> = ["", "ok", "5\"", "\"same", "\"wet\ncold\"", "\"a{separator.text}b\""]
+  for _ in 0..100 {
+    var lines: List<Text> = [headings.join(separator.text)]
+    has_dittos = headings.map(heading => rng.below(if heading == "note" { 2 } else { 10 }) == 0)
+    for row in 0..4 {
+      is_ditto_row = rng.below(2) == 0
+      cells = List.filled_by(headings.size, at => match headings[at] {
+        _ if is_ditto_row and has_dittos[at] => "\""
+        "note" => remarks[rng.below(remarks.size) * rng.below(2)]
+        "direction" => "n"
+        else => "{headings[at]} {row}"
+      })
+
+      lines.push(cells.join(separator.text))
+    }
+
+    text = lines.join(if seed % 2 == 0 { "\n" } else { "\r\n" })
+    world = read_table(text) catch _ { continue }
+    expect world.exits.size == 4
+  }
 }
 
 test "a repeated row is the same exit" {
