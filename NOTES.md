@@ -1,7 +1,11 @@
 # Notes
 
 ## Open questions
-None.
+- Ditto marks in three columns can swallow a row though no one cell holds a row's worth of separators.
+  To keep rule 14, a row of several lines is then refused for what its cells hold together, if one of
+  them begins or ends with a separator. A true note that ends with a comma can be refused for that.
+  Is that wanted? Stray quotes that pair up as proper ones would, as in `"same,5"`, are still read as
+  proper ones, and three in each of two rows could lose one.
 
 ## Rules that must always hold
 1. No two zones share a cell.
@@ -21,6 +25,7 @@ None.
 12. With no route asked for, the picture and the report have no trace of routes, even in the legend.
 13. The line that `--brief` writes tells the same route as the report, with no step lost or added. A
     player who obeys it can walk only that route.
+14. No whole row is lost unnoticed: its exit is on the map, or the table is refused.
 
 ## Other rules
 - The table is CSV with the columns `from`, `direction` and `to`, and one exit in each row.
@@ -28,6 +33,8 @@ None.
   wrong separator would quietly become a zone, and its exit would be lost.
 - A line that's empty once tidied is skipped, also above the headings, and still counts in line
   numbers. A line with a pair of quotes isn't empty, and nor is one of commas above the headings.
+- The limit on a cell of several lines is for the headings too. It goes by the cell as it's typed,
+  before any tidying, and a carriage return alone counts as a line break.
 - A tab inside a direction is a space, so "north", a tab and "east" is northeast. A tab inside
   `--start`, `--from`, `--to` or `--avoid` finds no zone.
 - Exits such as "in" or "teleport" are refused, since they have no direction to draw and no

@@ -28,6 +28,11 @@ Each row is one exit, so a two-way passage takes two. A direction is one of the 
 up or down, in full or as initials. Every row needs all of its separators, and one that fills in only
 `from` is a zone with no exits. Other columns are ignored, and so is a line that's empty once tidied.
 
+A cell in quotes may run over several lines, but must then hold fewer of the table's separators than
+it takes to write one row: at most two, for four columns. Otherwise the table is refused, since a
+stray quote, such as a ditto mark, may have swallowed a row. If any cell of such a row begins or ends
+with a separator, as one between two ditto marks does, the limit is for all of its cells together.
+
 Each row's `from`, `direction` and `to`, and each zone that an option names, are tidied in this order:
 1. These invisible characters are dropped: U+00AD, U+061C, U+200B, U+200E, U+200F, U+202A to U+202E,
    U+2060, U+2066 to U+2069, and U+FEFF.
@@ -144,7 +149,8 @@ These are checked too, but nothing proves that their checks mean what's said her
 none of these checks.
 
 **Only tested**
-- Reading the table, and that `--out` is replaced whole and never over the table.
+- Reading the table, and that stray quotes lose no row of it.
+- That `--out` is replaced whole and never over the table.
 - Tidying. Generated tables with disguised cells give the same picture and report as plain ones, and
   test/look_alikes.py holds the rule against Python's Unicode tables, a character at a time.
 - The SVG. Scripts read it back, for worlds with chosen starts and with zones that have no exits. They

@@ -75,14 +75,17 @@ fn with_blank_lines_emptied(text: Str) -> Text {
 }
 
 fn read_rows(text: Str) -> World {
-  var rows = csv.reader(text, separator_of(text))
+  separator = separator_of(text)
+  var rows = csv.reader(text, separator)
   headings = read_headings(edit rows)
+  refuse_swallowed_row(rows, headings.size, separator)
   places = columns.map(column => place_of(column, headings, rows.line))
 
   var zones = Map<Text, Zone>(), exits = Map<Exit, Int>()
   while rows.next() {
     invariant every exit, _ in exits { exit.from < zones.size and exit.to < zones.size }
 
+    refuse_swallowed_row(rows, headings.size, separator)
     if rows.row.size != headings.size {
       fail csv.ParseError { line: rows.line, kind: :wrong_cell_count }
     }
@@ -104,6 +107,31 @@ fn read_rows(text: Str) -> World {
 
   if zones.is_empty() { fail BadTable { message: "the table has no zones" } }
   World { names: zones.keys(), exits }
+}
+
+// CSV takes all that's between two stray quotes, such as ditto marks, as one cell. With ditto marks
+// in three columns, the separators of the row that's lost are shared among several cells.
+fn refuse_swallowed_row(rows: csv.Reader, column_count: Size, separator: csv.Separator) {
+  tall = rows.row.filter(cell => cell.has('\n') or cell.has('\r'))
+  most = tall.map(cell => count_of(separator, cell)).max() else return
+  hidden = if rows.row.any(cell => ends_at_ditto(cell, separator)) {
+    rows.row.sum(cell => count_of(separator, cell))
+  } else {
+    most
+  }
+
+  if hidden >= column_count - 1 {
+    fail bad_line(rows.line, "a stray quote may have swallowed a row")
+  }
+}
+
+// Whether one of the quotes around this cell was typed with a separator on each side.
+fn ends_at_ditto(cell: Str, separator: csv.Separator) -> Bool {
+  cell.bytes.first() == separator or cell.bytes.last() == separator
+}
+
+fn count_of(separator: csv.Separator, text: Str) -> Int {
+  text.bytes.count(byte => byte == separator)
 }
 
 // The one that splits the first row into our columns. If none does, a guess gives the best message.

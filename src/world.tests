@@ -69,8 +69,10 @@ test "no row is lost, wherever quotes are typed" (
   var rng = random.new(seed)
   var headings = List<Text>.filled(notes, "note") + ["from", "direction", "to"]
   rng.shuffle(edit headings)
-  remarks: List<Text> = ["", "ok", "5\"", "\"same", "\"wet\ncold\"", "\"a{separator.text}b\""]
   for _ in 0..100 {
+    // One table can't have both, since "same,5" is a cell that's properly quoted.
+    half_quote: Text = if rng.below(2) == 0 { "\"same" } else { "5\"" }
+    remarks: List<Text> = ["", "ok", half_quote, "\"wet\ncold\"", "\"a{separator.text}b\""]
     var lines: List<Text> = [headings.join(separator.text)]
     has_dittos = headings.map(heading => rng.below(if heading == "note" { 2 } else { 10 }) == 0)
     for row in 0..4 {
@@ -89,6 +91,33 @@ test "no row is lost, wherever quotes are typed" (
     world = read_table(text) catch _ { continue }
     expect world.exits.size == 4
   }
+}
+
+const swallowed = "a stray quote may have swallowed a row"
+
+test "a cell of several lines may hold one separator fewer than a row needs" {
+  between = each(Separator.all).text
+  line_break = each("\n", "\r\n", "\r")
+  heading = "from,direction,to,note\nA,n,B,\n"
+  expect refusal("{heading}B,s,A,\"a,b{line_break}c,d\"".replace(",", between)) == "accepted"
+  expect refusal("{heading}B,s,A,\"a,b{line_break}c,d,e\"".replace(",", between))
+    == "line 3: {swallowed}"
+}
+
+test "only the table's own separator counts, and only in the one cell" {
+  heading = "from,direction,to,note,more\n"
+  expect refusal("{heading}A,n,B,\"a;b;c\nd;e|f|g|h|i\",") == "accepted"
+  expect refusal("{heading}A,n,B,\"a,b,c\nd,e\",{each("\"a,b,c\nd,e\"", "\"a,b,c,d,e\"")}")
+    == "accepted"
+}
+
+test "the headings can swallow a row too" {
+  expect refusal("\nfrom,direction,to,\"\nA,n,B,\"\nB,s,A,") == "line 2: {swallowed}"
+}
+
+test "ditto marks in three columns can't swallow a row" {
+  expect refusal("from,direction,to,a,b,c\nA,e,B,\",\",\"\nB,s,C,\",\",\"") == "line 2: {swallowed}"
+  expect refusal("from,direction,to,a,b\nA,e,B,\"same,\nB,s,\",\",\"") == "line 2: {swallowed}"
 }
 
 test "a repeated row is the same exit" {
