@@ -72,6 +72,41 @@ test "a note may have several lines, or many separators" with scenarios {
   })
 }
 
+fn both(from: Str, go: Str, back: Str, to: Str) -> Text { "{from},{go},{to}\n{to},{back},{from}\n" }
+
+// Two square floors with a stair at every few zones, and then a ramp from one east to the other.
+fn ramped_floors(size: Int, stair_pitch: Int, ramp_width: Int) -> Text {
+  var rows = "from,direction,to\n"
+  for floor in ["A", "B"] {
+    for at in 0..size * size {
+      (x, y) = (at % size, at / size)
+      here = "{floor} {x} {y}"
+      if x + 1 < size { rows.add(both(here, "E", "W", "{floor} {x + 1} {y}")) }
+      if y + 1 < size { rows.add(both(here, "S", "N", "{floor} {x} {y + 1}")) }
+      if floor == "A" and x % stair_pitch == 0 and y % stair_pitch == 0 {
+        rows.add(both(here, "U", "D", "B {x} {y}"))
+      }
+    }
+  }
+
+  for y in 0..ramp_width { rows.add(both("A {size - 1} {y}", "E", "W", "B 0 {y}")) }
+  rows
+}
+
+test "a ramp doesn't cost the world a floor" with scenarios {
+  with_tool(() => {
+    large = ramped_floors(12, 5, 2)
+    expect run_command("- --report", input: large).stdout.lines()[0]
+      == "288 zones, 1,078 exits, 2 floors, 2 portals"
+    expect run_command("- --report --from 'A 11 1' --to 'B 0 1'", input: large).stdout
+      == "Route from A 11 1 to B 0 1, 1 step\n  1. A 11 1 east to B 0 1 (line 1078), by P2\n"
+
+    small = ramped_floors(3, 2, 3)
+    expect run_command("- --report --from 'A 2 2' --to 'B 2 2'", input: small).stdout
+      == "Route from A 2 2 to B 2 2, 1 step\n  1. A 2 2 up to B 2 2 (line 32), by S4\n"
+  })
+}
+
 test "the start can be chosen" with scenarios {
   with_tool(() => {
     expect run_command("town.csv --report --start Mines").stdout
