@@ -98,6 +98,74 @@ test "a passage that would cost two portals becomes one itself" {
   expect portal_lines(world_of(rows.join(";"))) == [2]
 }
 
+type Side = Int where 1 <= it <= 8
+type Tenths = Int where 0 <= it <= 10
+type StairCount = Int where 1 <= it <= 30
+
+// Two patchy floors, as if they lay side by side. The ramp is what joins them where they meet.
+data Storeys {
+  width: Side,
+  height: Side,
+  fullness: Tenths,
+  ramp_fullness: Tenths,
+  one_way: Tenths,
+  stairs: StairCount,
+}
+
+test "two floors lose no more exits than their ramp or their stairs have" (
+  shape: Storeys,
+  seed: u16,
+) {
+  var rng = random.new(seed), neighbors = List<Exit>()
+  Storeys { width, height, .. } = shape
+  area = width * height
+  for zone in 0..2 * area {
+    for direction in [Direction.south, Direction.east, Direction.northeast, Direction.southeast] {
+      (column, row) = (zone / height + direction.columns, zone % height + direction.rows)
+      if column < 2 * width and 0 <= row < height {
+        neighbors.push(Exit { from: zone, direction, to: column * height + row })
+      }
+    }
+  }
+
+  rng.shuffle(edit neighbors)
+  var joined = graph.UnionFind.new(), exits = List<Exit>()
+  for exit in neighbors {
+    is_kept = if exit.from / area != exit.to / area {
+      rng.below(10) < shape.ramp_fullness
+    } else {
+      joined.union(exit.from, exit.to) or rng.below(10) < shape.fullness
+    }
+
+    if is_kept { exits.push(exit) }
+  }
+
+  direction: Direction = if rng.below(2) == 0 { :up } else { :down }
+  exits.extend(
+    Set.of(List.filled_by(shape.stairs, _ => Exit {
+      from: rng.below(area),
+      direction,
+      to: area + rng.below(area),
+    })).keys()
+  )
+
+  rng.shuffle(edit exits)
+  ways = exits.map(exit => Passage {
+    exit: if rng.below(2) == 0 { exit } else { exit.reversed() },
+    is_two_way: rng.below(10) >= shape.one_way,
+  })
+
+  var stairs = 0, ramp = 0, lost = 0
+  for index, reason in choose(2 * area, ways) {
+    (exit, count) = (ways[index].exit, ways[index].exits().size)
+    if reason is not none { lost += count }
+    if exit.from / area == exit.to / area { continue }
+    if exit.direction.is_stair() { stairs += count } else { ramp += count }
+  }
+
+  expect lost <= min(stairs, ramp)
+}
+
 // The steps that it takes to admit these exits in this order, for each of them.
 fn steps_for_each(zone_count: Size, exits: [Exit]) -> Int {
   ways = exits.map(exit => Passage { exit, is_two_way: true })
