@@ -55,6 +55,10 @@
 - No portal could be made a corridor while the rest of the map's corridors and stairs stay. The
   program looks for the fewest portals, but may not find them. Other things being equal, a one-way
   passage gives way to a two-way one, and a later row to an earlier one.
+- Where stairs and compass passages both join two floors, and either group alone would need no portal,
+  no more exits become portals than the smaller group has. So if the stairs are fewer, they're the
+  portals and the floors are drawn as one. If some other set of passages is fewer still, as where a
+  ramp is reached by one corridor, that set may be the portals.
 - Corridors may cross, and the shorter one bridges the longer. A crossing is never a reason for a
   portal.
 - A one-way corridor has an arrowhead where it arrives, which no other corridor covers.

@@ -156,6 +156,8 @@ none of these checks.
 - The SVG. Scripts read it back, for worlds with chosen starts and with zones that have no exits. They
   check that each exit is there once, that boxes don't overlap, that corridors point the right way and
   miss other zones, and that arrowheads and shade are just where the table calls for them.
+- That where both stairs and a ramp of compass passages join two floors, and either alone would need no
+  portal, no more exits become portals than the smaller of the two has.
 - That corridors can be told apart. In the scripts' worlds no two share a track, and in the small ones
   at least half of each is in view. In other worlds, a shallow crossing can hide most of a corridor.
 - That arrowheads, shade and the zones' colors can be seen. test/rendered.py has Chromium paint some

@@ -2,6 +2,7 @@
 import graph
 import ./compass { Axis, Direction }
 import ./passages { Passage }
+import ./ramps
 import ./spacing { Gap, Spacing }
 import ./trust
 import ./world { Exit, Zone }
@@ -24,9 +25,10 @@ data Attempt { order: List<Size>, reasons: List<Reason?>, steps: Int }
 // Returns, for each passage, the reason that it's a portal, or none if it isn't one.
 //
 // Finding the fewest portals is NP-hard. This admits passages in order of trust, and then tries
-// moving to the back any that's blamed for more exits than it carries.
+// moving to the back any that's blamed for more exits than it carries, and last any ramp.
 pub fn choose(zone_count: Size, passages: [Passage]) -> List<Reason?> {
-  var best = admit_in_order(zone_count, passages, trust.ranking(zone_count, passages))
+  ranking = trust.ranking(zone_count, passages)
+  var best = admit_in_order(zone_count, passages, copy ranking)
   var tried = Set<Size>(), effort = search_effort - best.steps
   while effort > 0 {
     suspect = most_blamed(passages, best, tried) else break
@@ -37,7 +39,31 @@ pub fn choose(zone_count: Size, passages: [Passage]) -> List<Reason?> {
     if portal_exits(passages, other.reasons) < portal_exits(passages, best.reasons) { best = other }
   }
 
+  // No one passage of a ramp frees any stair, so they have to move together.
+  ramp = ramp_to_give_up(zone_count, passages, ranking, best.reasons)
+  if not ramp.is_empty() {
+    other = admit_in_order(zone_count, passages, best.order.sorted_by(index => ramp.has(index)))
+    if portal_exits(passages, other.reasons) < portal_exits(passages, best.reasons) { best = other }
+  }
+
   best.reasons
+}
+
+// Passages that could be portals in place of those that contradict the floors, with fewer exits.
+fn ramp_to_give_up(
+  zone_count: Size,
+  passages: [Passage],
+  ranking: [Size],
+  reasons: [Reason?],
+) -> Set<Size> {
+  about_floors = reasons.map(reason => {
+    if reason is some(:contradiction(:floor, _)) { copy reason } else { none }
+  })
+
+  to_beat = portal_exits(passages, about_floors)
+  if to_beat == 0 { return Set() }
+  in_play = ranking.filter(index => reasons[index] is none or about_floors[index] is not none)
+  ramps.to_give_up(zone_count, passages, in_play, to_beat)
 }
 
 fn admit_in_order(zone_count: Size, passages: [Passage], take order: List<Size>) -> Attempt {

@@ -98,6 +98,21 @@ test "a passage that would cost two portals becomes one itself" {
   expect portal_lines(world_of(rows.join(";"))) == [2]
 }
 
+test "of two ramps that are as narrow, the one with the later rows gives way" {
+  floors = "A2 w A1; B1 e B2; A2 u B1; A2 u B2; A1 u B1"
+  (lower, upper) = ("A2 e M1; A2 se M2", "M1 e B1; M2 ne B1")
+  expect ramp_lines("{floors}; {lower}; {upper}") == [9, 10]
+  expect ramp_lines("{floors}; {upper}; {lower}") == [9, 10]
+}
+
+fn ramp_lines(rows: Str) -> List<Int> {
+  world = world_of(rows)
+  ways = passages.pair_up(world.exits)
+  ramps.to_give_up(world.names.size, ways, List.filled_by(ways.size, index => Size(index)), 3)
+    .keys()
+    .map(index => world.line_of(ways[index].exit))
+}
+
 type Side = Int where 1 <= it <= 8
 type Tenths = Int where 0 <= it <= 10
 type StairCount = Int where 1 <= it <= 30
