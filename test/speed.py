@@ -1,0 +1,68 @@
+#!/usr/bin/env python3
+"""Times the built program on large worlds that have no contradiction."""
+import itertools
+import os
+import random
+import subprocess
+import sys
+
+sys.dont_write_bytecode = True
+from check_picture import write_table
+from table import OPPOSITE, STEPS
+
+COMPASS = list(STEPS)
+SQUARE = COMPASS[::2]
+
+
+def road(size, ways=SQUARE, turns=(-1, 0, 1), seed=1):
+    rng, way = random.Random(seed), 0
+    for n in range(size - 1):
+        way = (way + rng.choice(turns)) % len(ways)
+        yield f"{seed} {n}", ways[way], f"{seed} {n + 1}"
+
+
+def floors(count, side, fullness):
+    rng, middle = random.Random(1), side // 2
+    for floor in range(count):
+        if floor:
+            yield f"{floor - 1} {middle} {middle}", "down", f"{floor} {middle} {middle}"
+        for y, x in itertools.product(range(side), repeat=2):
+            for way in "east", "south", "southeast", "southwest":
+                to_x, to_y = x + STEPS[way][0], y + STEPS[way][1]
+                if 0 <= to_x < side and to_y < side and rng.random() < fullness:
+                    yield f"{floor} {x} {y}", way, f"{floor} {to_x} {to_y}"
+
+
+def write_world(passages):
+    write_table(row for start, way, end in passages for row in [(start, way, end), (end, OPPOSITE[way], start)])
+
+
+def timed(*options):
+    """Returns what the program writes, and how many seconds of the processor's time it took."""
+    before = os.times()
+    command = [os.environ["PROGRAM"], "world.csv", *options]
+    output = subprocess.run(command, check=True, timeout=100, stdout=subprocess.PIPE).stdout
+    return output, sum(os.times()[2:4]) - sum(before[2:4])
+
+
+# Full floors need no stretching, so they tell if this machine is slow. They usually take 1 to 2 seconds.
+write_world(floors(8, 100, 1))
+LIMIT = max(10, 8 * timed()[1])
+
+
+def check(name, *options):
+    output, seconds = timed(*options)
+    print(f"{name}: {seconds:.1f} s")
+    assert seconds <= LIMIT, f"{name} took {seconds:.0f} seconds"
+    assert b", 0 portals" in output, name
+    return output
+
+
+for name, passages in [
+    ("a patchy floor", floors(1, 100, 0.4)),
+    ("eight patchy floors", floors(8, 100, 0.4)),
+    ("a winding road", road(100_000)),
+]:
+    write_world(passages)
+    check(name, "--report")
+    assert check(name) == check(name), f"{name} gave two different pictures"
