@@ -33,6 +33,32 @@ def floors(count, side, fullness):
                     yield f"{floor} {x} {y}", way, f"{floor} {to_x} {to_y}"
 
 
+def tree(size, ways):
+    rng, used = random.Random(1), set()
+    for n in range(1, size):
+        free = [(at, way) for at in range(max(n - 5, 0), n) for way in ways if (at, way) not in used]
+        at, way = rng.choice(free)
+        used |= {(at, way), (n, OPPOSITE[way])}
+        yield f"{at}", way, f"{n}"
+
+
+def ladder(rungs):
+    """Two streets, which have different numbers of zones between one rung and the next."""
+    rng, ends = random.Random(1), {"A": 0, "B": 0}
+    for _ in range(rungs):
+        yield f"A{ends['A']}", "south", f"B{ends['B']}"
+        for street in ends:
+            for _ in range(rng.randint(1, 4)):
+                yield f"{street}{ends[street]}", "east", f"{street}{ends[street] + 1}"
+                ends[street] += 1
+
+
+def shuffled(passages):
+    passages = list(passages)
+    random.Random(1).shuffle(passages)
+    return passages
+
+
 def write_world(passages):
     write_table(row for start, way, end in passages for row in [(start, way, end), (end, OPPOSITE[way], start)])
 
@@ -66,3 +92,16 @@ for name, passages in [
     write_world(passages)
     check(name, "--report")
     assert check(name) == check(name), f"{name} gave two different pictures"
+
+# Other shapes, of about 100,000 zones. A picture takes all the work that a report does.
+for name, passages in [
+    ("a road with diagonals, in any order", shuffled(road(100_000, COMPASS))),
+    ("a hundred roads", (passage for seed in range(100) for passage in road(1000, seed=seed))),
+    ("a spiral", road(100_000, turns=[1])),
+    ("a tree", tree(100_000, COMPASS)),
+    ("one large patchy floor", floors(1, 300, 0.4)),
+    ("a hundred patchy floors", floors(100, 30, 0.5)),
+    ("a ladder, in any order", shuffled(ladder(20_000))),
+]:
+    write_world(passages)
+    check(name)
