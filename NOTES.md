@@ -44,6 +44,9 @@
 - Stairs needn't line up between floors, and a stair may pass several floors.
 - There's one starting zone, which is the table's first unless the user names another.
 - No limit is set on a world's size. README.md says which worlds are slow.
+- A map gets a fixed amount of work to shorten its corridors and untangle them, counted in steps and
+  not by the clock. With many thousands of zones it can run out, and then there are longer corridors,
+  more crossings, or stairs that pass more floors. The rules above still hold.
 - An exit with an empty name at either end is refused.
 - A row that repeats an earlier one, once both are tidied, is the same exit, and is known by the
   earlier line.

@@ -50,8 +50,10 @@ alphabet, and the joiners U+200C and U+200D, which some languages need. Headings
 It exits with 1 for a mistake in the table, 2 for a wrong option or a file that can't be read, and 3
 if the output couldn't be written.
 
-A few hundred zones take a moment, and a grid or a road of 100,000 about 2 seconds. Thousands of
-contradictions cost far more. With exits that lead anywhere at all on one floor, 4,000 zones take
+A few thousand zones take about a second at most. With no portals, a grid, a winding road or patchy
+floors of 100,000 take 2 or 3 seconds, and up to about 10 with many diagonals or rows in no order. A
+map of many thousands of zones may be less compact, to keep to that. Thousands of contradictions cost
+more. With exits that lead anywhere at all on one floor, 4,000 zones take
 about 20 seconds and 8,000 about 45. Each contradiction's whole loop is kept in memory, so a road of
 16,000 zones that all have an impossible exit to its first takes several gigabytes.
 
@@ -169,6 +171,7 @@ none of these checks.
   test/rendered.py looks at the new colors, and at arrowheads and shade beside them.
 - That `--brief`'s line, as written, tells the report's route. The scripts hold both to one answer, and
   obey the line as a player would.
+- The times for large worlds with no portals. test/speed.py tries ten of them.
 - That the checks above pass, on generated and large worlds.
 
 NOTES.md has the rules, and the choices made where the spec is silent.

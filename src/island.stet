@@ -4,9 +4,10 @@
 // row. Such a set is a lane. Only whole lanes move, so the corridors keep their directions.
 part untangling
 
+import sorted
 import ./compass { Axis }
 import ./groups { Groups }
-import ./spacing { Gap, Pull, Spacing }
+import ./spacing { Gap, Spacing }
 import ./world { Exit, Zone }
 
 // A stretched diagonal is harder to read than a stretched straight corridor, so it pulls harder.
@@ -15,44 +16,45 @@ const diagonal_strength = 3
 // Compacting one axis can make room on the other, but later passes gain little.
 const compacting_passes = 3
 
+// Pushing a lane takes about as long as this many steps.
+const steps_to_push = 3
+
 pub data Spot { column: Int, row: Int }
 
-type Lanes { groups: Groups, pulls: List<Pull>, spacing: Spacing }
+type Lanes { groups: Groups, pulls: List<Gap>, spacing: Spacing }
 
-// `lanes` has the columns and then the rows. An axis here is an index into it.
-type Island { zone_count: Size, corridors: List<Exit>, lanes: List<Lanes> }
+// `lanes` has the columns and then the rows. An axis here is an index into it. `effort` is how many
+// more steps may be spent on looks.
+type Island { zone_count: Size, corridors: List<Exit>, lanes: List<Lanes>, effort: Int }
 
-// Returns a spot for each zone, counting from 0. The corridors mustn't contradict or collide.
-pub fn lay_out(zone_count: Size, corridors: [Exit]) -> List<Spot> {
-  var island = Island(zone_count, corridors)
+// Returns a spot for each zone, counting from 0. The corridors mustn't contradict or collide. If
+// the effort runs out, the island is only less neat.
+pub fn lay_out(zone_count: Size, corridors: [Exit], edit effort: Int) -> List<Spot> {
+  lanes = [Axis.column, Axis.row].map(axis => Lanes(zone_count, corridors, axis))
+  var island = Island { zone_count, corridors, lanes, effort }
   island.untangle()
   island.compact()
+  effort = island.effort
   List.filled_by(zone_count, zone => Spot { column: island.at(0, zone), row: island.at(1, zone) })
-}
-
-fn Island.new(zone_count: Size, corridors: [Exit]) -> Island {
-  lanes = [Axis.column, Axis.row].map(axis => Lanes(zone_count, corridors, axis))
-  Island { zone_count, corridors, lanes }
 }
 
 fn Lanes.new(zone_count: Size, corridors: [Exit], axis: Axis) -> Lanes {
   level = corridors.filter(exit => exit.direction.along(axis) == 0)
   lanes = groups.linked(zone_count, level.map(exit => exit.ends()))
-  var pulls = List<Pull>()
+  var pulls = List<Gap>()
   for exit in corridors {
     if exit.direction.along(axis) == 0 { continue }
     onward = exit.facing_forward(axis)
     strength = if exit.direction.is_diagonal() { diagonal_strength } else { 1 }
-    pulls.push(Pull {
+    pulls.push(Gap {
       before: lanes.of_item[onward.from],
       after: lanes.of_item[onward.to],
+      least: 1,
       strength,
     })
   }
 
-  var spacing =
-    Spacing.pushed_apart(List.filled(lanes.members.size, 0), pulls.map(pull => pull.gap()))
-  spacing.tighten(pulls)
+  spacing = Spacing.pushed_apart(List.filled(lanes.members.size, 0), pulls)
   Lanes { groups: lanes, pulls, spacing }
 }
 
@@ -69,22 +71,37 @@ fn Island.compact(edit self) {
 }
 
 // Moves apart any lanes of this axis that lie on top of one another, and then makes the corridors
-// as short as they can be while lanes that face each other keep their order. After this has run on
-// both axes, no two zones share a spot and no straight corridor touches a third zone, and running
-// it again keeps that so.
+// as short as the effort allows while lanes that face each other keep their order. After this has
+// run on both axes, no two zones share a spot and no straight corridor touches a third zone, and
+// running it again keeps that so.
 fn Island.separate(edit self, axis: Size) {
-  gaps = @lanes[axis].pulls.map(pull => pull.gap()) + @facing_gaps(axis)
+  gaps = @lanes[axis].pulls + @facing_gaps(axis)
   fences = @fence_gaps(axis)
   edit lanes = @lanes[axis]
   lanes.spacing = Spacing.pushed_apart(lanes.spacing.positions, gaps)
 
-  // A fence is only for looks, so it gives way if lanes had to be moved apart through it.
+  // A fence is only for looks, so it gives way if lanes had to be moved apart through it, and
+  // putting them back is impossible or has taken too long.
+  reserve = @effort * 3 / 4
   for fence in fences {
-    lanes.spacing.add(fence) catch _ {}
+    if @effort > reserve or @lanes[axis].spacing.slack(fence) >= 0 { _ = @add(axis, fence) }
   }
 
-  lanes.spacing.tighten(lanes.pulls)
+  @tighten(axis)
 }
+
+// Returns false if the gaps so far don't allow this one.
+fn Island.add(edit self, axis: Size, gap: Gap) -> Bool {
+  edit spacing = @lanes[axis].spacing
+  earlier = spacing.pushes
+  var fits = true
+  spacing.add(gap) catch _ { fits = false }
+  @effort -= steps_to_push * (spacing.pushes - earlier)
+  fits
+}
+
+// This leaves most of the effort for what comes after.
+fn Island.tighten(edit self, axis: Size) { @effort -= @lanes[axis].spacing.tighten(@effort / 3) }
 
 // Returns a gap between each lane and those that it faces.
 fn Island.facing_gaps(self, axis: Size) -> List<Gap> { @sweep(axis, @lane_bars(axis), 1) }
@@ -121,18 +138,28 @@ fn Island.lane_bars(self, axis: Size) -> List<Bar> {
 // Goes along the axis, and returns a gap between each bar and those that it sees behind it.
 fn Island.sweep(self, axis: Size, bars: [Bar], least: Size) -> List<Gap> {
   positions = @lanes[axis].spacing.positions
-  var last_seen = List<Size?>.filled(2 * @lanes[1 - axis].spacing.extent(), none)
-  var gaps = List<Gap>()
+  var last_seen = sorted.SortedMap<Int, Size?>(), gaps = List<Gap>()
   for bar in bars.sorted_by(bar => (positions[bar.lane], Int(bar.kind))) {
     var previous: Size? = none
-    for edit seen in last_seen[bar.first..bar.last + 1] {
+    within = last_seen.iter().greater_than(bar.first).at_most(bar.last).map((_, seen) => seen)
+    for seen in [seen_at(last_seen, bar.first)] + within {
       if seen != previous and seen is some(before) {
         gaps.push(Gap { before, after: bar.lane, least })
       }
 
-      previous = replace(edit seen, bar.lane)
+      previous = seen
     }
+
+    _ = last_seen.put(bar.last + 1, seen_at(last_seen, bar.last + 1))
+    last_seen.remove_range(bar.first, bar.last + 1)
+    _ = last_seen.put(bar.first, bar.lane)
   }
 
   gaps
+}
+
+// Each entry has the lane that's seen from its place up to the next entry's.
+fn seen_at(last_seen: sorted.SortedMap<Int, Size?>, place: Int) -> Size? {
+  for entry in last_seen.iter().at_most(place).descending() { return entry.value }
+  none
 }

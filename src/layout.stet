@@ -4,15 +4,24 @@ import ./compass { Cell }
 import ./groups { Groups }
 import ./island { Spot }
 import ./shelves
-import ./spacing { Gap, Pull, Spacing }
+import ./spacing { Gap, Spacing }
 import ./world { Exit }
 
+// A whole map gets about this many steps to look neat, which take a few seconds.
+const layout_effort = 200_000_000
+
 // `drawn` has the corridors and stairs, which mustn't contradict or collide.
-pub fn place(zone_count: Size, drawn: [Exit], portals: [Exit]) -> List<Cell> {
+pub fn place(
+  zone_count: Size,
+  drawn: [Exit],
+  portals: [Exit],
+  effort: Int = layout_effort,
+) -> List<Cell> {
   corridors = drawn.filter(exit => not exit.direction.is_stair())
   islands = groups.linked(zone_count, corridors.map(exit => exit.ends()))
-  floors = island_floors(islands, drawn.filter(exit => exit.direction.is_stair()), portals)
-  plans = island_plans(islands, corridors)
+  floors =
+    island_floors(islands, drawn.filter(exit => exit.direction.is_stair()), portals, effort / 3)
+  plans = island_plans(islands, corridors, effort)
 
   var cells = List.filled(zone_count, Cell { column: 0, row: 0, floor: 0 })
   for floor, sharing in List
@@ -36,7 +45,7 @@ pub fn place(zone_count: Size, drawn: [Exit], portals: [Exit]) -> List<Cell> {
 }
 
 // Returns each island's spots, in the order of its members.
-fn island_plans(islands: Groups, corridors: [Exit]) -> List<List<Spot>> {
+fn island_plans(islands: Groups, corridors: [Exit], effort: Int) -> List<List<Spot>> {
   var as_member = List<Size>.filled(islands.of_item.size, 0)
   for members in islands.members {
     for member, zone in members { as_member[zone] = member }
@@ -51,7 +60,20 @@ fn island_plans(islands: Groups, corridors: [Exit]) -> List<List<Spot>> {
     })
   }
 
-  List.filled_by(inside.size, index => island.lay_out(islands.members[index].size, inside[index]))
+  // Islands share the effort by their sizes. Small ones go first, and pass on what they don't need.
+  var plans = List.filled_by(inside.size, _ => List<Spot>())
+  var effort_left = effort, zones_left = as_member.size
+  sizes = islands.members.map(members => members.size)
+  for index in List.filled_by(sizes.size, index => index).sorted_by(index => sizes[index]) {
+    size = sizes[index]
+    var share = effort_left * size / zones_left
+    effort_left -= share
+    plans[index] = island.lay_out(size, inside[index], edit share)
+    effort_left += share
+    zones_left -= size
+  }
+
+  plans
 }
 
 fn extent_of(spots: [Spot]) -> shelves.Extent {
@@ -64,14 +86,19 @@ fn extent_of(spots: [Spot]) -> shelves.Extent {
 }
 
 // In each part of the world that exits join, the first zone is on floor 0.
-fn island_floors(islands: Groups, stairs: [Exit], portals: [Exit]) -> List<Int> {
+fn island_floors(islands: Groups, stairs: [Exit], portals: [Exit], effort: Int) -> List<Int> {
   count = islands.members.size
   climbs = stairs.map(stair => {
     upward = stair.facing_forward(:floor)
-    Pull { before: islands.of_item[upward.from], after: islands.of_item[upward.to], strength: 1 }
+    Gap {
+      before: islands.of_item[upward.from],
+      after: islands.of_item[upward.to],
+      least: 1,
+      strength: 1,
+    }
   })
 
-  var heights = Spacing.pushed_apart(List.filled(count, 0), climbs.map(climb => climb.gap()))
+  var heights = Spacing.pushed_apart(List.filled(count, 0), climbs)
   var joined = graph.UnionFind.new()
   for climb in climbs { _ = joined.union(climb.before, climb.after) }
 
@@ -87,7 +114,7 @@ fn island_floors(islands: Groups, stairs: [Exit], portals: [Exit]) -> List<Int> 
     }
   }
 
-  heights.tighten(climbs)
+  _ = heights.tighten(effort)
   parts = groups.linked(count, heights.gaps.map(gap => (Int(gap.before), Int(gap.after))))
   List.filled_by(count, index => {
     first = parts.members[parts.of_item[index]][0]

@@ -22,18 +22,19 @@ fn is_between(end: Int, middle: Int, other_end: Int) -> Bool {
   min(end, other_end) <= middle <= max(end, other_end)
 }
 
-fn expect_sound(map: Atlas) {
-  expect Set.of(map.cells).size == map.cells.size
+fn expect_sound(map: Atlas) { expect_sound_at(map, map.cells) }
+
+fn expect_sound_at(map: Atlas, cells: [Cell]) {
+  expect Set.of(cells).size == cells.size
   for index, passage in map.passages {
     if map.reasons[index] is not none { continue }
-    (from, to, way) =
-      (map.cells[passage.exit.from], map.cells[passage.exit.to], passage.exit.direction)
+    (from, to, way) = (cells[passage.exit.from], cells[passage.exit.to], passage.exit.direction)
     expect (to.floor - from.floor).sign() == way.floors
     if way.is_stair() { continue }
     expect (to.column - from.column).sign() == way.columns
       and (to.row - from.row).sign() == way.rows
     if way.columns != 0 and way.rows != 0 { continue }
-    touched = map.cells.count(cell => {
+    touched = cells.count(cell => {
       cell.floor == from.floor
         and is_between(from.column, cell.column, to.column)
         and is_between(from.row, cell.row, to.row)
@@ -84,6 +85,16 @@ test "any table gets a sound layout" (rows: List<Row>) {
 
 test "large tangled worlds get sound layouts" {
   expect_sound(atlas.build(samples.wandering_world(each(0..20), 120), 0))
+}
+
+test "a layout is sound wherever its effort runs out" (seed: u8, effort: u16) {
+  map = atlas.build(samples.wandering_world(Int(seed), 60), 0)
+  var drawn = List<Exit>(), undrawn = List<Exit>()
+  for index, passage in map.passages {
+    if map.reasons[index] is none { drawn.push(passage.exit) } else { undrawn.push(passage.exit) }
+  }
+
+  expect_sound_at(map, place(map.cells.size, drawn, undrawn, Int(effort) / 8))
 }
 
 // Counts the places where a north-south corridor crosses an east-west one.

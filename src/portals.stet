@@ -1,6 +1,7 @@
 // Decides which passages can't be drawn in their directions, and so become portals.
 import graph
 import ./compass { Axis, Direction }
+import ./groups
 import ./passages { Passage }
 import ./ramps
 import ./spacing { Gap, Spacing }
@@ -27,6 +28,10 @@ data Attempt { order: List<Size>, reasons: List<Reason?>, steps: Int }
 // Finding the fewest portals is NP-hard. This admits passages in order of trust, and then tries
 // moving to the back any that's blamed for more exits than it carries, and last any ramp.
 pub fn choose(zone_count: Size, passages: [Passage]) -> List<Reason?> {
+  if all_fit(zone_count, passages.map(passage => passage.exit)) {
+    return List.filled(passages.size, none)
+  }
+
   ranking = trust.ranking(zone_count, passages)
   var best = admit_in_order(zone_count, passages, copy ranking)
   var tried = Set<Size>(), effort = search_effort - best.steps
@@ -47,6 +52,25 @@ pub fn choose(zone_count: Size, passages: [Passage]) -> List<Reason?> {
   }
 
   best.reasons
+}
+
+// Whether none collides or contradicts. Admitting them one at a time would tell that too, but where
+// many loops have to stretch, each can push all the rest along.
+fn all_fit(zone_count: Size, exits: [Exit]) -> Bool {
+  corridors = exits.filter(exit => not exit.direction.is_stair())
+  sides = Set.of(corridors.flat_map(exit => [exit.way_out(), exit.reversed().way_out()]))
+  sides.size == 2 * corridors.size and Axis.all.all(axis => {
+    level = corridors.filter(exit => exit.direction.along(axis) == 0)
+    lane_of = groups.linked(zone_count, level.map(exit => exit.ends())).of_item
+    moves = exits.filter(exit => exit.direction.along(axis) != 0).map(exit => {
+      onward = exit.facing_forward(axis)
+      (Int(lane_of[onward.from]), Int(lane_of[onward.to]))
+    })
+
+    network = graph.Graph.from_edges(zone_count, moves) else panic("exits join known zones")
+    _ = network.reverse_toposort() catch _ { return false }
+    true
+  })
 }
 
 // Passages that could be portals in place of those that contradict the floors, with fewer exits.

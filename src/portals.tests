@@ -69,6 +69,14 @@ test "the rest can be drawn, and no portal could join them" (rows: List<Row>) {
   for exit in refused { expect not can_be_drawn(world.names.size, kept + [exit]) }
 }
 
+test "the quick look finds just the worlds that need no portal" (rows: List<Row>) {
+  for count in 0..=min(rows.size, 12) {
+    world = world_from(rows[..count])
+    exits = passages.pair_up(world.exits).map(way => way.exit)
+    expect all_fit(world.names.size, exits) == can_be_drawn(world.names.size, exits)
+  }
+}
+
 // A grid of zones named by column and row, with two-way corridors.
 fn grid(size: Int) -> Text {
   var rows = List<Text>()

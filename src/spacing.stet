@@ -1,15 +1,10 @@
 // Positions along one axis, for items that have to keep a least distance from one another.
+part tightening
+
 import graph
-import ./groups
 
-// `after` has to be at least `least` beyond `before`.
-pub data Gap { before: Size, after: Size, least: Size }
-
-// A wish for `after` to be close to `before`. Some gap has to keep it from passing `before`.
-pub data Pull { before: Size, after: Size, strength: Size }
-
-// The gap that keeps a pull's ends in different places.
-pub fn Pull.gap(self) -> Gap { Gap { before: @before, after: @after, least: 1 } }
+// `after` has to be at least `least` beyond `before`. A gap with some strength pulls them together.
+pub data Gap { before: Size, after: Size, least: Size, strength: Size = 0 }
 
 // The positions always satisfy all of the gaps.
 pub type Spacing {
@@ -18,6 +13,7 @@ pub type Spacing {
   pub readonly pushes: Int = 0,  // how many moves `add` has tried, as a measure of its work
   leaving: List<List<Size>>,     // for each item, the gaps in which it's `before`
   pushed_by: List<Size>,         // for each item, the gap that last moved it
+  loads: List<Int> = [],         // for each gap, how hard its items press on it
 }
 
 // The gaps that rule out a new one. They lead from its `after` to its `before`.
@@ -44,7 +40,7 @@ pub fn Spacing.pushed_apart(take positions: List<Int>, gaps: [Gap]) -> Spacing {
   last_first = network.reverse_toposort() catch _ { panic("the gaps form no ring") }
   for item in reverse last_first {
     for index in spacing.leaving[item] {
-      Gap { before, after, least } = gaps[index]
+      Gap { before, after, least, strength: _ } = gaps[index]
       spacing.positions[after] = max(spacing.positions[after], spacing.positions[before] + least)
     }
   }
@@ -58,12 +54,15 @@ fn Spacing.start_at_zero(edit self) {
   for edit position in @positions { position -= lowest }
 }
 
-// How many places there are from 0 to the last item.
-pub fn Spacing.extent(self) -> Int { (@positions.max() else -1) + 1 }
+// How much further apart the gap's items are than they have to be.
+pub fn Spacing.slack(self, gap: Gap) -> Int {
+  @positions[gap.after] - @positions[gap.before] - gap.least
+}
 
 fn Spacing.record(edit self, gap: Gap) {
   @leaving[gap.before].push(@gaps.size)
   @gaps.push(gap)
+  @loads.push(gap.strength)
 }
 
 // Adds a gap, and pushes items forward as far as it takes. If no positions could satisfy it along
@@ -75,7 +74,7 @@ pub fn Spacing.add(edit self, gap: Gap) {
   var moved = List<(Size, Int)>(), due = Deque<Size>()
   due.push_back(@gaps.size - 1)
   while due.pop_front() is some(index) {
-    Gap { before, after, least } = @gaps[index]
+    Gap { before, after, least, strength: _ } = @gaps[index]
     needed = @positions[before] + least
     if @positions[after] >= needed { continue }
     if after == gap.before {
@@ -109,58 +108,6 @@ pub fn Spacing.keep_first(edit self, count: Size) {
   while @gaps.size > count {
     gap = @gaps.pop() else panic("there are more than count")
     _ = @leaving[gap.before].pop()
+    _ = @loads.pop()
   }
-}
-
-// Moves items until the strain, which is the sum of each pull's length times its strength, is the
-// least that the gaps allow. Afterward the lowest position is 0.
-//
-// Only distances matter, so it's enough to move items forward. When no set of them gains by a step
-// forward, no positions are better.
-pub fn Spacing.tighten(edit self, pulls: [Pull]) {
-  var gains = List.filled(@positions.size, 0)
-  for pull in pulls {
-    gains[pull.before] += pull.strength
-    gains[pull.after] -= pull.strength
-  }
-
-  loop {
-    blocks = @blocks_to_advance(gains)
-    if blocks.is_empty() { break }
-    for block in blocks { @advance(block) }
-  }
-
-  @start_at_zero()
-}
-
-fn Spacing.slack(self, gap: Gap) -> Int {
-  @positions[gap.after] - @positions[gap.before] - gap.least
-}
-
-// Finds the set of items that gains most by a step forward, given that each takes along those that
-// it presses on. That's a minimum cut. The set comes split into blocks that can move separately.
-fn Spacing.blocks_to_advance(self, gains: [Int]) -> List<List<Int>> {
-  (source, sink) = (gains.size, gains.size + 1)
-  pressing = @gaps.filter(gap => @slack(gap) == 0).map(gap => (Int(gap.before), Int(gap.after)))
-  var edges = copy pressing, capacities = List.filled(pressing.size, u32.max_value())
-  for item, gain in gains {
-    if gain == 0 { continue }
-    edges.push(if gain > 0 { (source, item) } else { (item, sink) })
-    capacities.push(u32(gain.abs()))
-  }
-
-  network = graph.Network.from_edges(gains.size + 2, edges) else panic("gaps join known items")
-  is_moving = network.max_flow(source, sink, capacities).is_source_side
-  blocks = groups.linked(gains.size, pressing.filter(((before, _)) => is_moving[before]))
-  blocks.members.filter(block => is_moving[block[0]])
-}
-
-// Moves the items forward together until one of them presses on something else.
-fn Spacing.advance(edit self, block: [Int]) {
-  members = Set.of(block)
-  ahead = block
-    .flat_map(item => @leaving[item].map(index => @gaps[index]))
-    .filter(gap => not members.has(gap.after))
-  distance = ahead.map(gap => @slack(gap)).min() else panic("a gap limits every pull")
-  for item in block { @positions[item] += distance }
 }

@@ -6,8 +6,8 @@ fn is_satisfied(gaps: [Gap], positions: [Int]) -> Bool {
   gaps.all(gap => positions[gap.after] - positions[gap.before] >= gap.least)
 }
 
-fn Spacing.strain(self, pulls: [Pull]) -> Int {
-  pulls.sum(pull => pull.strength * (@positions[pull.after] - @positions[pull.before]))
+fn strain(gaps: [Gap], positions: [Int]) -> Int {
+  gaps.sum(gap => gap.strength * (positions[gap.after] - positions[gap.before]))
 }
 
 test "a gap is either satisfied, or refused for an impossible ring" (wishes: List<Wish>) {
@@ -28,17 +28,57 @@ test "a gap is either satisfied, or refused for an impossible ring" (wishes: Lis
   }
 }
 
-test "tightening finds the least strain" (wishes: List<Wish>) {
+// Five items with these pulls on them, which haven't been tightened.
+fn loose(wishes: [Wish]) -> Spacing {
   forward = wishes.filter(wish => wish.before < wish.after)
-  gaps = forward.map(wish => Gap { before: wish.before, after: wish.after, least: 1 })
-  pulls = forward.map(wish => Pull { before: wish.before, after: wish.after, strength: wish.least })
-  var spacing = Spacing.pushed_apart([0, 7, 3, 20, 11], gaps)
-  spacing.tighten(pulls)
-  expect is_satisfied(gaps, spacing.positions)
+  Spacing.pushed_apart([0, 7, 3, 20, 11], forward.map(wish => Gap {
+    before: wish.before,
+    after: wish.after,
+    least: 1,
+    strength: wish.least,
+  }))
+}
+
+fn expect_least_strain(spacing: Spacing) {
+  expect is_satisfied(spacing.gaps, spacing.positions)
 
   // Five items never need more than five places, so this tries every arrangement.
   for code in 0..3125 {
     other = [code % 5, code / 5 % 5, code / 25 % 5, code / 125 % 5, code / 625]
-    if is_satisfied(gaps, other) { expect spacing.strain(pulls) <= Spacing(other).strain(pulls) }
+    if is_satisfied(spacing.gaps, other) {
+      expect strain(spacing.gaps, spacing.positions) <= strain(spacing.gaps, other)
+    }
   }
+}
+
+test "tightening finds the least strain" (wishes: List<Wish>) {
+  var spacing = loose(wishes)
+  _ = spacing.tighten(1_000_000)
+  expect_least_strain(spacing)
+}
+
+test "it finds it again once more gaps are added" (wishes: List<Wish>, later: List<Wish>) {
+  var spacing = loose(wishes)
+  for wish in later {
+    _ = spacing.tighten(1_000_000)
+    spacing.add(Gap {
+      before: wish.before,
+      after: wish.after,
+      least: min(wish.least, 1),
+    }) catch _ {}
+  }
+
+  _ = spacing.tighten(1_000_000)
+  expect_least_strain(spacing)
+}
+
+test "tightening that's cut short keeps the gaps, and does no harm" (
+  wishes: List<Wish>,
+  effort: u8,
+) {
+  var spacing = loose(wishes)
+  earlier = strain(spacing.gaps, spacing.positions)
+  _ = spacing.tighten(Int(effort))
+  expect is_satisfied(spacing.gaps, spacing.positions)
+  expect strain(spacing.gaps, spacing.positions) <= earlier
 }

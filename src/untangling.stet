@@ -7,7 +7,7 @@ part of island
 
 // After tracing this many places, an island is left as it is. Only many thousands of zones
 // get that far.
-const untangling_effort = 20_000_000
+const places_per_island = 20_000_000
 
 // A piece that would take one round past this many places isn't traced, which limits the memory.
 const places_per_round = 2_000_000
@@ -27,17 +27,22 @@ data Remedy { axis: Size, gap: Gap, rank: Int, push: Int }
 
 fn Island.untangle(edit self) {
   pieces = @pieces()
-  var tolerated = Set<Clash>(), effort = untangling_effort
-  while effort > 0 {
+  var tolerated = Set<Clash>(), places_left = places_per_island
+  reserve = @effort / 2  // for compacting
+  for axis in 0..2 { @tighten(axis) }
+  while places_left > 0 and @effort > reserve {
     (clashes, traced) = @first_clashes(pieces, tolerated)
     if clashes.is_empty() { return }
-    effort -= traced + 8 * pieces.size  // Settling the lanes takes time too.
+    work = traced + 8 * pieces.size  // Settling the lanes takes time too.
+    places_left -= work
+    @effort -= work
 
     for clash in clashes {
+      if @effort <= reserve { break }
       if not @part(pieces[clash.earlier], pieces[clash.later]) { tolerated.add(clash) }
     }
 
-    for edit lanes in @lanes { lanes.spacing.tighten(lanes.pulls) }
+    for axis in 0..2 { @tighten(axis) }
   }
 }
 
@@ -139,8 +144,7 @@ fn Island.part(edit self, earlier: Piece, later: Piece) -> Bool {
   }
 
   for remedy in remedies.sorted_by(remedy => (remedy.rank, remedy.push)) {
-    @lanes[remedy.axis].spacing.add(remedy.gap) catch _ { continue }
-    return true
+    if @add(remedy.axis, remedy.gap) { return true }
   }
 
   false
