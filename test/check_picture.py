@@ -191,6 +191,23 @@ def check_in_view(picture):
         over.append((route, bounds))
 
 
+def check_crossings(picture):
+    """Corridors meet only to cross, and none hides over a third of another. This is slow on a large world."""
+    over = []
+    for group in reversed(picture.having("corridor")):
+        route, lines = route_of(group), group.get("data-lines")
+        bounds = grown(bounds_of(route), CASING)
+        near = [(other, its_lines) for other, its_lines, its_bounds in over if overlap(bounds, its_bounds)]
+        points = list(spread_along(route, 60)) if near else []
+        for other, its_lines in near:
+            # A stretch that two lines share has to begin at a bend or an end of one of them.
+            nearest = min(distance(point, b) for a, b in [(route, other), (other, route)] for point in a)
+            assert nearest > CASING / 2, f"the corridors of lines {lines} and {its_lines} seem to join"
+            hidden = sum(distance(point, other) <= CASING / 2 for point in points)
+            assert hidden <= 20, f"the corridor of lines {its_lines} hides much of that of lines {lines}"
+        over.append((route, lines, bounds_of(route)))
+
+
 def check_marks(picture, exits):
     """Returns the lines of the table that the stairs and portals stand for."""
     pairs = collections.defaultdict(list)

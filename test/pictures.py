@@ -8,7 +8,7 @@ import sys
 
 sys.dont_write_bytecode = True
 import check_picture
-from table import OPPOSITE
+from table import OPPOSITE, reverse
 
 
 def draw_and_check(rows, start=None):
@@ -32,10 +32,29 @@ names = ['</svg> & "Co"', "港の北の門と長い長い桟橋", "W" * 90, "Inn
 for start in names:
     draw_and_check([(name, "north", "Hub") for name in names] + [("Hub", "up", "Hub")], start)
 
+
+def full_grid(width, height):
+    grid = [(f"{x},{y}", "east", f"{x + 1},{y}") for x in range(width - 1) for y in range(height)]
+    return grid + [(f"{x},{y}", "south", f"{x},{y + 1}") for x in range(width) for y in range(height - 1)]
+
+
+# Two straight diagonals that would cross at a shallow angle.
+shallow = """
+    Z11,southwest,Z14 Z5,northwest,Z7 Z3,southwest,Z6 Z13,west,Z12 Z12,northwest,Z14
+    Z5,north,Z11 Z7,south,Z14 Z7,east,Z3 Z4,southwest,Z12 Z10,east,Z4 Z6,east,Z1 Z4,south,Z1
+    Z3,south,Z12 Z10,west,Z14
+"""
+check_picture.check_crossings(check_picture.draw_and_check([tuple(row.split(",")) for row in shallow.split()]))
+
+# Two bent diagonals that would leave a corner along one line.
+rows = full_grid(6, 6) + [reverse(row) for row in full_grid(6, 6)]
+picture = draw_and_check(rows + [("0,3", "southeast", "5,4"), ("0,0", "southeast", "1,4")])
+check_picture.check_crossings(picture)
+assert not picture.portals()
+
 # A diagonal across a full grid, of every small shape and in both slants.
 for width, height in itertools.product(range(2, 7), repeat=2):
-    grid = [(f"{x},{y}", "east", f"{x + 1},{y}") for x in range(width - 1) for y in range(height)]
-    grid += [(f"{x},{y}", "south", f"{x},{y + 1}") for x in range(width) for y in range(height - 1)]
+    grid = full_grid(width, height)
     grid.append(("0,0", "southeast", f"{width - 1},{height - 1}"))
     grid.append((f"0,{height - 1}", "northeast", f"{width - 1},0"))
     assert not draw_and_check(grid).portals()
