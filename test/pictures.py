@@ -8,12 +8,13 @@ import sys
 
 sys.dont_write_bytecode = True
 import check_picture
-from table import OPPOSITE, reverse
+from table import OPPOSITE, STEPS, reverse
 
 
 def draw_and_check(rows, start=None):
     picture = check_picture.draw_and_check(rows, start)
     check_picture.check_in_view(picture)
+    check_picture.check_crossings(picture)
     return picture
 
 
@@ -44,13 +45,11 @@ shallow = """
     Z5,north,Z11 Z7,south,Z14 Z7,east,Z3 Z4,southwest,Z12 Z10,east,Z4 Z6,east,Z1 Z4,south,Z1
     Z3,south,Z12 Z10,west,Z14
 """
-check_picture.check_crossings(check_picture.draw_and_check([tuple(row.split(",")) for row in shallow.split()]))
+assert not draw_and_check([tuple(row.split(",")) for row in shallow.split()]).portals()
 
 # Two bent diagonals that would leave a corner along one line.
 rows = full_grid(6, 6) + [reverse(row) for row in full_grid(6, 6)]
-picture = draw_and_check(rows + [("0,3", "southeast", "5,4"), ("0,0", "southeast", "1,4")])
-check_picture.check_crossings(picture)
-assert not picture.portals()
+assert not draw_and_check(rows + [("0,3", "southeast", "5,4"), ("0,0", "southeast", "1,4")]).portals()
 
 # A diagonal across a full grid, of every small shape and in both slants.
 for width, height in itertools.product(range(2, 7), repeat=2):
@@ -72,6 +71,24 @@ for (along, across), count, slants in itertools.product(
         if "/" in slants:
             rows.append((f"B{n}", "northeast" if along == "east" else "southwest", f"A{n + count + 6}"))
     assert not draw_and_check(rows).portals()
+
+# Corridors of any length and slant between the cells of a grid, which may be full, patchy or bare.
+WAYS = {step: way for way, step in STEPS.items()}
+for seed in range(200):
+    rng = random.Random(seed)
+    width, height, fullness = rng.randint(2, 9), rng.randint(2, 9), rng.choice([0, 0.5, 1, 1])
+    rows = [row for row in full_grid(width, height) if rng.random() < fullness]
+    sides = {end[:2] for row in rows for end in (row, reverse(row))}
+    for _ in range(rng.choice([5, 15, 60])):
+        (x, y), (to_x, to_y) = rng.sample(list(itertools.product(range(width), range(height))), 2)
+        row = f"{x},{y}", WAYS[check_picture.sign(to_x - x), check_picture.sign(to_y - y)], f"{to_x},{to_y}"
+        if sides.isdisjoint([row[:2], reverse(row)[:2]]):
+            sides |= {row[:2], reverse(row)[:2]}
+            rows.append(row)
+    print("grid", seed)
+    picture = check_picture.draw_and_check(rows + [("0,0", "", "")])
+    check_picture.check_crossings(picture)
+    assert not picture.portals()
 
 for seed in range(150):
     rng = random.Random(seed)
