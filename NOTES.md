@@ -26,6 +26,7 @@
 13. The line that `--brief` writes tells the same route as the report, with no step lost or added. A
     player who obeys it can walk only that route.
 14. No whole row is lost unnoticed: its exit is on the map, or the table is refused.
+15. No two corridors share a stretch of line, and no one crossing hides more than a third of a corridor.
 
 ## Other rules
 - The table is CSV with the columns `from`, `direction` and `to`, and one exit in each row.
@@ -67,8 +68,11 @@
 - A one-way corridor has an arrowhead where it arrives, which no other corridor covers.
 - The shade for "no way back" is under those zones and the corridors between them. A corridor that
   leads into such an area isn't shaded.
-- A diagonal that would touch a zone bends around it, and never turns back. Each bent diagonal has a
-  track of its own between the zones. If more than three need one gap, all of the map's gaps widen.
+- A diagonal bends if it would touch a zone, or cross another at too shallow an angle, and it never
+  turns back. Of two straight ones, the longer bends. No bend lies on another corridor, and if two cross
+  more than once, the third that may be hidden is for all of those crossings.
+- A gap between zones has room for three diagonals side by side. If no line is found for one, all of
+  the map's gaps widen.
 - The table's first zone is on the ground floor, as is the first zone of any part that no exit joins
   to it. Parts of a floor that no corridor joins are set side by side, and their places mean nothing.
 - Portals and stairs count as ways in and ways back.

@@ -50,12 +50,16 @@ alphabet, and the joiners U+200C and U+200D, which some languages need. Headings
 It exits with 1 for a mistake in the table, 2 for a wrong option or a file that can't be read, and 3
 if the output couldn't be written.
 
-A few thousand zones take about a second at most. With no portals, a grid, a winding road or patchy
-floors of 100,000 take 2 or 3 seconds, and up to about 10 with many diagonals or rows in no order. A
-map of many thousands of zones may be less compact, to keep to that. Thousands of contradictions cost
-more. With exits that lead anywhere at all on one floor, 4,000 zones take
-about 20 seconds and 8,000 about 45. Each contradiction's whole loop is kept in memory, so a road of
-16,000 zones that all have an impossible exit to its first takes several gigabytes.
+A few thousand zones usually take a second or less. With no portals, a grid, a winding road or patchy
+floors of 100,000 zones take 2 or 3 seconds, and up to about 7 with many diagonals or with rows in no
+order. To keep to that, a map of many thousands of zones may be less compact.
+
+Two things cost more:
+- Thousands of contradictions. With exits that lead anywhere at all on one floor, 8,000 zones take
+  about 7 seconds. Each contradiction's whole loop is kept in memory, so a road of 16,000 zones that
+  all have an impossible exit to its first takes several gigabytes.
+- Thousands of diagonals that crowd one gap, though only in the picture. A spiral of nothing but
+  diagonals takes about 3 seconds with 3,000 zones, and minutes with 10,000.
 
 ## Directions for a player
 `--from ZONE` and `--to ZONE` ask for a route. If only one is given, the other is the starting zone.
@@ -160,8 +164,8 @@ none of these checks.
   miss other zones, and that arrowheads and shade are just where the table calls for them.
 - That where both stairs and a ramp of compass passages join two floors, and either alone would need no
   portal, no more exits become portals than the smaller of the two has.
-- That corridors can be told apart. In the scripts' worlds no two share a track, and in the small ones
-  at least half of each is in view. In other worlds, a shallow crossing can hide most of a corridor.
+- That corridors can be told apart. In the scripts' small worlds, no two share a stretch of line, and
+  none hides more than a third of another. In the large ones, no two share a track along a gap.
 - That arrowheads, shade and the zones' colors can be seen. test/rendered.py has Chromium paint some
   atlases and looks at the pixels. It's skipped if Chromium isn't installed.
 - The wording of the findings. Scripts hold every entry to the table, including the zones, directions

@@ -1,6 +1,7 @@
 // The line that a corridor follows on the sheet.
 import ./atlas { Atlas }
 import ./compass { Cell, Direction }
+import ./crossings { Crossings, Diagonal, Hidden, Leg }
 import ./obstacles { Obstacles }
 import ./sheet { Panel, Point, Rect, Sheet }
 import ./world { Exit }
@@ -98,8 +99,8 @@ const clearance = 6
 // A point on a route, which is in the gutter just above or below this row.
 data Waypoint { point: Point, row: Int }
 
-fn Waypoint.shifted(self, offset: Int) -> Waypoint {
-  Waypoint { ..self, point: Point { x: @point.x + offset, y: @point.y + offset } }
+fn Waypoint.shifted(self, offset: Point) -> Waypoint {
+  Waypoint { ..self, point: Point { x: @point.x + offset.x, y: @point.y + offset.y } }
 }
 
 // Bent diagonals run side by side in a gutter, on tracks that are this many pixels apart.
@@ -108,8 +109,8 @@ const track_width = 10
 // This has room for three tracks.
 const least_gutter = 4 * track_width
 
-// Returns a sheet, and each passage's line on it. The gutters widen until every bent diagonal has a
-// track of its own.
+// Returns a sheet, and each passage's line on it. The gutters widen until every diagonal has a line
+// that can be followed.
 fn propose(atlas: Atlas) -> (Sheet, List<List<Point>>) {
   var gutter = least_gutter
   loop {
@@ -119,58 +120,154 @@ fn propose(atlas: Atlas) -> (Sheet, List<List<Point>>) {
   }
 }
 
-// A stair or a portal gets an empty line. Returns none if a gutter is too crowded.
+// A corridor leaves by the side or corner that its direction names, and enters by the opposite one.
+// It's straight, unless it's a diagonal with a zone or another diagonal in its way. A stair or a
+// portal gets an empty line. Returns none if a gutter is too crowded.
 fn route_all(atlas: Atlas, page: Sheet) -> List<List<Point>>? {
-  var lines = List.filled_by(atlas.passages.size, _ => List<Point>()), router = Router {}
+  var lines = List.filled_by(atlas.passages.size, _ => List<Point>()), trips = List<Trip>()
   for index, passage in atlas.passages {
-    if atlas.is_corridor(index) {
-      lines[index] = try router.route(page, atlas.cells, passage.exit)
-    }
+    if not atlas.is_corridor(index) { continue }
+    trip = Trip(page, atlas.cells, index, passage.exit)
+    lines[index] = [trip.first.point, trip.last.point]
+    if passage.exit.direction.is_diagonal() { trips.push(trip) }
+  }
+
+  // Short diagonals go first, since they have the least room to bend.
+  var laid = Crossings(2 * page.panels[0].column_pitch()), to_bend = List<Trip>()
+  for trip in trips.sorted_by(trip => trip.diagonal.depth.0) {
+    leg = trip.leg(trip.first.point, trip.last.point)
+    is_straight = is_clear(page.panel(trip.ends[0].floor), trip.first, trip.last, trip.ends)
+      and laid.try_leg(leg, Hidden()) is not none
+    if is_straight { laid.add(leg) } else { to_bend.push(trip) }
+  }
+
+  offsets = track_offsets(page.panels[0].gutter)
+  for trip in to_bend {
+    points = try trip.bend(page.panel(trip.ends[0].floor), offsets, laid)
+    for at in 1..points.size { laid.add(trip.leg(points[at - 1], points[at])) }
+    lines[trip.diagonal.passage] = points
   }
 
   lines
 }
 
-// Remembers where earlier corridors have run.
-type Router { taken: Set<Point> = Set() }
-
-// A corridor leaves by the side or corner that its direction names, and enters by the opposite one.
-// It's straight, unless it's a diagonal with a zone in its way. Then it bends in the gutters, and
-// never turns back. Returns none if they have no track left for it.
-fn Router.route(edit self, page: Sheet, cells: [Cell], exit: Exit) -> List<Point>? {
-  (from, to) = (cells[exit.from], cells[exit.to])
-  first = Waypoint { point: door(page.boxes[exit.from], exit.direction), row: from.row }
-  last = Waypoint { point: door(page.boxes[exit.to], exit.direction.opposite()), row: to.row }
-  panel = page.panel(from.floor)
-  if not exit.direction.is_diagonal() or is_clear(panel, first, last, [from, to]) {
-    return [first.point, last.point]
-  }
-
-  // Follow the gutters, but go straight from each bend for as long as the way is clear.
-  track = try @take_track(junctions(panel, from, to, exit.direction), panel.gutter)
-  stops = [first] + track + [last]
-  var route: List<Point> = [first.point], bend = 0
-  for next in 2..stops.size {
-    if is_clear(panel, stops[bend], stops[next], [from, to]) { continue }
-    bend = next - 1
-    route.push(stops[bend].point)
-  }
-
-  route + [last.point]
+// Where a corridor has to go.
+data Trip {
+  diagonal: Diagonal,
+  heading: Direction,
+  ends: [Cell; 2],
+  first: Waypoint,
+  last: Waypoint,
 }
 
-// Moves the waypoints onto the free track that's nearest the middle, if the gutters have one.
-fn Router.take_track(edit self, middles: [Waypoint], gutter: Int) -> List<Waypoint>? {
-  for distance in 0..gutter / 2 by track_width {
-    for offset in [-distance, distance] {
-      if middles.any(stop => @taken.has(stop.shifted(offset).point)) { continue }
-      stops = middles.map(stop => stop.shifted(offset))
-      for stop in stops { @taken.add(stop.point) }
-      return stops
+fn Trip.new(page: Sheet, cells: [Cell], passage: Size, exit: Exit) -> Trip {
+  (from, to) = (cells[exit.from], cells[exit.to])
+  first = door(page.boxes[exit.from], exit.direction)
+  last = door(page.boxes[exit.to], exit.direction.opposite())
+
+  // The picture draws longer routes first, and otherwise keeps their order.
+  depth = (Route { passage, points: [first, last] }.length(), -passage)
+  Trip {
+    diagonal: Diagonal { passage, depth, span: crossings.distance(first, last) },
+    heading: exit.direction,
+    ends: [from, to],
+    first: Waypoint { point: first, row: from.row },
+    last: Waypoint { point: last, row: to.row },
+  }
+}
+
+fn Trip.leg(self, from: Point, to: Point) -> Leg {
+  Leg {
+    diagonal: @diagonal,
+    from,
+    to,
+    length: crossings.distance(from, to),
+    ends_in_bend: to != @last.point,
+  }
+}
+
+// Where a bend may be, measured from the middle of a junction, nearest first. Each ring of tracks
+// offers its corners and a place on each side. Those places curve, so no one line takes them all.
+fn track_offsets(gutter: Int) -> List<Point> {
+  var offsets: List<Point> = [Point { x: 0, y: 0 }]
+  for ring in 1..gutter / 2 / track_width {
+    for along in [(ring - 1).isqrt(), ring] {
+      (a, b) = (along * track_width, ring * track_width)
+      for (x, y) in [(-a, -b), (a, b), (-b, a), (b, -a)] { offsets.push(Point { x, y }) }
     }
   }
 
+  offsets
+}
+
+// The start of a line that's being tried, or one of its bends.
+data Bend {
+  waypoint: Waypoint,
+  stop: Size,       // which of the trip's stops it's at
+  in_sight: Size,   // how many more of those it could go straight to
+  hidden: Hidden,   // what the leg that leads here hides, or has hidden
+  tries: Size = 0,  // for the next leg
+}
+
+// Follows the gutters and never turns back, but goes straight from each bend for as long as the way
+// is clear. Where another diagonal is in the way, it tries bending sooner, then other tracks, and
+// then moving the bend before. Returns none if that keeps failing.
+fn Trip.bend(self, panel: Panel, offsets: [Point], laid: Crossings) -> List<Point>? {
+  stops = [@first] + junctions(panel, @ends[0], @ends[1], @heading) + [@last]
+  var line: List<Bend> = [
+    Bend {
+      waypoint: @first,
+      stop: 0,
+      in_sight: @count_in_sight(panel, @first, stops[1..]),
+      hidden: Hidden(),
+    },
+  ]
+  var hidden = Hidden(), dead_ends = Set<Point>()
+
+  // Wider gutters cost the whole map, so it tries hardest in narrow ones, where that's quick.
+  patience = 2000 / offsets.size + panel.gutter.isqrt()
+  while dead_ends.size < patience and not line.is_empty() {
+    edit here = line[line.size - 1]
+    halvings = here.in_sight.bit_width()
+    if here.tries == halvings * offsets.size {
+      dead_ends.add(here.waypoint.point)
+      for passage, length in here.hidden { hidden[passage] -= length }
+      _ = line.pop()
+      continue
+    }
+
+    stop = here.stop + (here.in_sight >> (here.tries % halvings))
+    next = stops[stop].shifted(offsets[here.tries / halvings])
+    here.tries += 1
+    is_last = stop == stops.size - 1
+    if (is_last and next != @last) or dead_ends.has(next.point) { continue }
+    if not goes(@heading, here.waypoint.point, next.point) { continue }
+    added = laid.try_leg(@leg(here.waypoint.point, next.point), hidden) else continue
+    if not is_clear(panel, here.waypoint, next, @ends) { continue }
+    if is_last { return line.map(bend => bend.waypoint.point) + [next.point] }
+
+    for passage, length in added { hidden.get_or_insert(passage, 0.0) += length }
+    in_sight = @count_in_sight(panel, next, stops[stop + 1..])
+    line.push(Bend { waypoint: next, stop, in_sight, hidden: added })
+  }
+
   none
+}
+
+// How many stops ahead it gets before a zone is in the way. Far off, it doesn't look at every one.
+fn Trip.count_in_sight(self, panel: Panel, from: Waypoint, ahead: [Waypoint]) -> Size {
+  var count = 1
+  while count < ahead.size {
+    further = min(count + 1 + count / 8, ahead.size)
+    if not is_clear(panel, from, ahead[further - 1], @ends) { break }
+    count = further
+  }
+
+  count
+}
+
+fn goes(heading: Direction, from: Point, to: Point) -> Bool {
+  (to.x - from.x) * heading.columns >= 0 and (to.y - from.y) * heading.rows >= 0
 }
 
 fn door(box: Rect, side: Direction) -> Point {
@@ -207,7 +304,7 @@ fn is_clear(panel: Panel, a: Waypoint, b: Waypoint, ends: [Cell]) -> Bool {
     (top, bottom) = (max(band.top, high.y), min(band.bottom(), low.y))
     if top >= bottom { continue }
 
-    (enters, leaves) = (x_at(high, low, top), x_at(high, low, bottom))
+    (enters, leaves) = (crossings.x_at(high, low, top), crossings.x_at(high, low, bottom))
     leftmost = (min(enters, leaves) - band.right()).ceil_div(panel.column_pitch())
     rightmost = (max(enters, leaves) - band.left).floor_div(panel.column_pitch())
     for column in leftmost..=rightmost {
@@ -217,8 +314,4 @@ fn is_clear(panel: Panel, a: Waypoint, b: Waypoint, ends: [Cell]) -> Bool {
   }
 
   true
-}
-
-fn x_at(high: Point, low: Point, y: Int) -> Int {
-  high.x + (low.x - high.x) * (y - high.y) / (low.y - high.y)
 }

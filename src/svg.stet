@@ -119,8 +119,9 @@ fn line_list(atlas: Atlas, exits: [Exit]) -> Text {
   exits.map(exit => "{atlas.world.line_of(exit)}").join(" ")
 }
 
-// Long corridors come first, since they can spare the length that a bridge covers. The arrowheads
-// come last, since a corridor that passes a zone would cover those that point at it.
+// Long corridors come first, since they can spare the length that a bridge covers, and the routes
+// are planned for that order. The arrowheads come last, since a corridor that passes a zone would
+// cover those that point at it.
 fn draw_corridors(atlas: Atlas, page: Sheet, planned: [Route], shown: Highlights) -> Html {
   var shades = List<Html>(), corridors = List<Html>(), arrowheads = List<Html>()
   for route in planned.sorted_by(route => -route.length()) {
