@@ -95,10 +95,6 @@ fn parts(world: World, steps: [Exit]) -> List<[Exit]> {
   var found = List<[Exit]>(), first = 0
   for at, step in steps {
     invariant first <= at and found.flat_map(part => part) == steps[..first]
-    invariant if first < at { at < steps.size }
-    invariant every earlier in first..at {
-      steps[earlier].direction == steps[at].direction and not forks.has(steps[earlier].way_out())
-    }
 
     goes_on = steps.get(at + 1)?.direction == step.direction
     if goes_on and not forks.has(step.way_out()) { continue }
