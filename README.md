@@ -59,7 +59,7 @@ Two things cost more:
   about 7 seconds. Each contradiction's whole loop is kept in memory, so a road of 16,000 zones that
   all have an impossible exit to its first takes several gigabytes.
 - Thousands of diagonals that crowd one gap, though only in the picture. A spiral of nothing but
-  diagonals takes about 3 seconds with 3,000 zones, and minutes with 10,000.
+  diagonals takes about 2 seconds with 3,000 zones, and a minute or more with 10,000.
 
 ## Directions for a player
 `--from ZONE` and `--to ZONE` ask for a route. If only one is given, the other is the starting zone.

@@ -200,6 +200,9 @@ fn track_offsets(gutter: Int) -> List<Point> {
   offsets
 }
 
+// Wider gutters cost the whole map, so even a short diagonal gets this many tries at its legs.
+const least_tries = 30_000
+
 // The start of a line that's being tried, or one of its bends.
 data Bend {
   waypoint: Waypoint,
@@ -224,9 +227,9 @@ fn Trip.bend(self, panel: Panel, offsets: [Point], laid: Crossings) -> List<Poin
   ]
   var hidden = Hidden(), dead_ends = Set<Point>()
 
-  // Wider gutters cost the whole map, so it tries hardest in narrow ones, where that's quick.
-  patience = 2000 / offsets.size + panel.gutter.isqrt()
-  while dead_ends.size < patience and not line.is_empty() {
+  // This grows faster than the number of tracks, so in wide enough gutters it's always enough.
+  for _ in 0..least_tries + 16 * stops.size + panel.gutter * panel.gutter.bit_width() {
+    if line.is_empty() { break }
     edit here = line[line.size - 1]
     halvings = here.in_sight.bit_width()
     if here.tries == halvings * offsets.size {
