@@ -59,7 +59,7 @@ Two things cost more:
   about 7 seconds. Each contradiction's whole loop is kept in memory, so a road of 16,000 zones that
   all have an impossible exit to its first takes several gigabytes.
 - Thousands of diagonals that crowd one gap, though only in the picture. A spiral of nothing but
-  diagonals takes about 2 seconds with 3,000 zones, and a minute or more with 10,000.
+  diagonals takes about 2 seconds with 10,000 zones, 15 with 20,000, and minutes with 100,000.
 
 ## Directions for a player
 `--from ZONE` and `--to ZONE` ask for a route. If only one is given, the other is the starting zone.
@@ -175,7 +175,7 @@ none of these checks.
   test/rendered.py looks at the new colors, and at arrowheads and shade beside them.
 - That `--brief`'s line, as written, tells the report's route. The scripts hold both to one answer, and
   obey the line as a player would.
-- The times for large worlds with no portals. test/speed.py tries ten of them.
+- The times for large worlds with no portals. test/speed.py tries eleven of them.
 - That the checks above pass, on generated and large worlds.
 
 NOTES.md has the rules, and the choices made where the spec is silent.

@@ -20,30 +20,33 @@ pub data Leg { diagonal: Diagonal, from: Point, to: Point, length: F64, ends_in_
 // How many pixels are hidden between one diagonal and each other one, by its passage.
 pub type Hidden = Map<Size, F64>
 
-// The legs that have been laid. Each square of the sheet lists those that come near it.
+// The legs that have been laid. Each tile of the sheet lists those that come near it.
 pub type Crossings {
-  square_size: Int,
+  tile_width: Int,
+  tile_height: Int,
   legs: List<Leg> = [],
-  squares: Map<(Int, Int), List<Size>> = Map(),
+  tiles: Map<(Int, Int), List<Size>> = Map(),
 }
 
-pub fn Crossings.new(square_size: Int) -> Crossings { Crossings { square_size } }
+pub fn Crossings.new(tile_width: Int, tile_height: Int) -> Crossings {
+  Crossings { tile_width, tile_height }
+}
 
 pub fn Crossings.add(edit self, leg: Leg) {
-  for square in @squares_near(leg) { @squares.get_or_insert(square, []).push(@legs.size) }
+  for tile in @tiles_near(leg) { @tiles.get_or_insert(tile, []).push(@legs.size) }
   @legs.push(leg)
 }
 
 // Returns what's hidden where this leg crosses others, or none if it can't be laid. `so_far` has
 // the same for the earlier legs of its diagonal.
 pub fn Crossings.try_leg(self, leg: Leg, so_far: Hidden) -> Hidden? {
-  if @squares.get((@square_at(leg.to.x), @square_at(leg.to.y))) is some(near) {
+  if @tiles.get((@column_at(leg.to.x), @row_at(leg.to.y))) is some(near) {
     if near.any(index => bends_on(leg, @legs[index])) { return none }
   }
 
   var added = Hidden(), met = Set<Size>()
-  for square in @squares_near(leg) {
-    for index in @squares.get(square) else continue {
+  for tile in @tiles_near(leg) {
+    for index in @tiles.get(tile) else continue {
       other = @legs[index]
       if is_aside(leg, other) or met.has(index) { continue }
       met.add(index)
@@ -66,12 +69,12 @@ pub fn Crossings.try_leg(self, leg: Leg, so_far: Hidden) -> Hidden? {
   added
 }
 
-fn Crossings.squares_near(self, leg: Leg) -> List<(Int, Int)> {
+fn Crossings.tiles_near(self, leg: Leg) -> List<(Int, Int)> {
   (high, low) = if leg.from.y <= leg.to.y { (leg.from, leg.to) } else { (leg.to, leg.from) }
   var found = List<(Int, Int)>()
-  for row in @square_at(high.y - whole_reach)..=@square_at(low.y + whole_reach) {
-    top = max(row * @square_size - whole_reach, high.y)
-    bottom = min((row + 1) * @square_size + whole_reach, low.y)
+  for row in @row_at(high.y - whole_reach)..=@row_at(low.y + whole_reach) {
+    top = max(row * @tile_height - whole_reach, high.y)
+    bottom = min((row + 1) * @tile_height + whole_reach, low.y)
     (enters, leaves) = if high.y == low.y {
       (high.x, low.x)
     } else {
@@ -79,13 +82,14 @@ fn Crossings.squares_near(self, leg: Leg) -> List<(Int, Int)> {
     }
 
     (left, right) = (min(enters, leaves) - whole_reach, max(enters, leaves) + whole_reach)
-    for column in @square_at(left)..=@square_at(right) { found.push((column, row)) }
+    for column in @column_at(left)..=@column_at(right) { found.push((column, row)) }
   }
 
   found
 }
 
-fn Crossings.square_at(self, place: Int) -> Int { place.floor_div(@square_size) }
+fn Crossings.column_at(self, x: Int) -> Int { x.floor_div(@tile_width) }
+fn Crossings.row_at(self, y: Int) -> Int { y.floor_div(@tile_height) }
 
 // Where the line through two points is at this height.
 pub fn x_at(high: Point, low: Point, y: Int) -> Int {

@@ -5,8 +5,8 @@ fn leg(passage: Size, span: Int, ends: [Int; 4], ends_in_bend: Bool = false) -> 
   Leg { diagonal, from, to, length: distance(from, to), ends_in_bend }
 }
 
-fn allows(laid: Leg, other: Leg, so_far: Hidden = Hidden(), square_size: Int = 50) -> Bool {
-  var crossings = Crossings(square_size)
+fn allows(laid: Leg, other: Leg, so_far: Hidden = Hidden(), tile_size: Int = 50) -> Bool {
+  var crossings = Crossings(2 * tile_size, tile_size)
   crossings.add(laid)
   crossings.try_leg(other, so_far) is not none
 }
@@ -35,16 +35,16 @@ test "no bend may lie on another line, whichever is laid first" {
 }
 
 type Place = Int where 0 <= it <= 60
-type SquareSize = Int where 1 <= it <= 40
+type TileSize = Int where 1 <= it <= 40
 
-test "the size of the squares makes no difference" (
+test "the size of the tiles makes no difference" (
   a: [Place; 4],
   b: [Place; 4],
   span: u8,
-  size: SquareSize,
+  size: TileSize,
 ) {
   one = leg(0, Int(span), [a[0], a[1], a[2], a[3]], ends_in_bend: true)
   other = leg(1, 0, [b[0], b[1], b[2], b[3]], ends_in_bend: true)
   if one.length == 0.0 or other.length == 0.0 { return }
-  expect allows(one, other, square_size: size) == allows(one, other, square_size: 1000)
+  expect allows(one, other, tile_size: size) == allows(one, other, tile_size: 1000)
 }

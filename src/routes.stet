@@ -132,8 +132,14 @@ fn route_all(atlas: Atlas, page: Sheet) -> List<List<Point>>? {
     if passage.exit.direction.is_diagonal() { trips.push(trip) }
   }
 
+  // A typical diagonal should be in only a few tiles.
+  (pitch, parts) = (page.panels[0].column_pitch(), 16 * max(trips.size, 1))
+  width = trips.sum(trip => (trip.last.point.x - trip.first.point.x).abs()) / parts
+  height = trips.sum(trip => (trip.last.point.y - trip.first.point.y).abs()) / parts
+  var laid = Crossings(pitch + width, pitch + height)
+
   // Short diagonals go first, since they have the least room to bend.
-  var laid = Crossings(2 * page.panels[0].column_pitch()), to_bend = List<Trip>()
+  var to_bend = List<Trip>()
   for trip in trips.sorted_by(trip => trip.diagonal.depth.0) {
     leg = trip.leg(trip.first.point, trip.last.point)
     is_straight = is_clear(page.panel(trip.ends[0].floor), trip.first, trip.last, trip.ends)

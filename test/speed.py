@@ -98,6 +98,7 @@ for name, passages in [
     ("a road with diagonals, in any order", shuffled(road(100_000, COMPASS))),
     ("a hundred roads", (passage for seed in range(100) for passage in road(1000, seed=seed))),
     ("a spiral", road(100_000, turns=[1])),
+    ("a smaller spiral of diagonals", road(10_000, COMPASS[1::2], turns=[1])),
     ("a tree", tree(100_000, COMPASS)),
     ("one large patchy floor", floors(1, 300, 0.4)),
     ("a hundred patchy floors", floors(100, 30, 0.5)),
