@@ -39,8 +39,26 @@ test "a table that's missing or wrong is refused" with scenarios {
     expect run_command("x") == refused(2, "\"x\": no such file or folder")
     expect run_command("-", input: "{town}Mines,out,Gate\n")
       == refused(1, "line 5: \"out\" isn't a compass direction, up or down")
+    expect report_on("Gate,north,Harbor\nHarbor,teleport,Gate\n")
+      == refused(1, "line 3: \"teleport\" isn't a compass direction, up or down")
     write_file("latin.csv", [u8(0xe9), 0x0a])
     expect run_command("latin.csv") == refused(1, "the table isn't UTF-8")
+  })
+}
+
+test "columns may be in any order, and headings and directions in any case" with scenarios {
+  with_tool(() => {
+    bars = "To|note| FROM |Direction\r\nInn, upstairs|a; b|Inn|U\r\nInn||Inn, upstairs|Down\r\n"
+      + "Yard||Inn|South-West\r\nInn||Yard|north east\r\n"
+    expect run_command("- --report", input: bars) == CommandResult {
+      stdout: """
+        3 zones, 4 exits, 2 floors, 0 portals
+
+        Stairs
+          S1: Inn up to Inn, upstairs (line 2) and back (line 3). Ground floor to floor +1.
+
+        """,
+    }
   })
 }
 
@@ -57,6 +75,18 @@ test "ditto marks that swallow a row are refused, with the line where they begin
   })
 }
 
+test "a row's cells count together, even where that refuses a true note" with scenarios {
+  with_tool(() => {
+    dittos = "from,direction,to,a,b,c\nGate,n,Harbor,x,y,z\n"
+      + "Harbor,e,Mill,\",\",\"\nHarbor,s,Gate,\",\",\"\n"
+    expect run_command("- --report", input: dittos) == refused(1, "line 3: {stray_quote}")
+
+    noted = "from,direction,to,note,more\n"
+      + "Gate,n,Harbor,\"wet, dark\ncold,\",\"nets, rope, tar\"\nHarbor,s,Gate,,\n"
+    expect run_command("- --report", input: noted) == refused(1, "line 2: {stray_quote}")
+  })
+}
+
 test "a note may have several lines, or many separators" with scenarios {
   with_tool(() => {
     noted = "from,direction,to,note\nGate,n,Harbor,\"wet, dark\nand cold, too\"\n"
@@ -66,6 +96,81 @@ test "a note may have several lines, or many separators" with scenarios {
         Route from Gate to Mill, 2 steps
           1. Gate north to Harbor (line 2)
           2. Harbor east to Mill (line 5)
+
+        """,
+    }
+  })
+}
+
+test "a loop that only goes north gets a portal, for a contradiction" with scenarios {
+  with_tool(() => {
+    rows = """
+      Gate,north,Harbor
+      Harbor,south,Gate
+      Harbor,north,Pier
+      Pier,south,Harbor
+      Pier,north,Gate
+      """
+    expect report_on(rows) == CommandResult {
+      stdout: """
+        3 zones, 5 exits, 1 floor, 1 portal
+
+        Portals
+          P1: Pier north to Gate (line 6). Contradiction: from Pier, north 3 times to Pier is a loop that goes north but never south.
+
+        One-way passages
+          Pier north to Gate (line 6)
+
+        """,
+    }
+  })
+}
+
+test "two exits by one side get a portal, for a collision" with scenarios {
+  with_tool(() => {
+    expect report_on("Gate,east,Lava\nGate,east,Road\nRoad,west,Gate\n") == CommandResult {
+      stdout: """
+        3 zones, 3 exits, 1 floor, 1 portal
+
+        Portals
+          P1: Gate east to Lava (line 2). Collision: the east side of Gate is taken by Gate east to Road (line 3).
+
+        One-way passages
+          Gate east to Lava (line 2)
+
+        No way back to Gate
+          Lava
+
+        """,
+    }
+  })
+}
+
+test "stairs never collide, but they can contradict" with scenarios {
+  with_tool(() => {
+    rows = """
+      Gate,down,Cellar
+      Cellar,up,Gate
+      Gate,down,Well
+      Well,up,Gate
+      Cellar,down,Crypt
+      Crypt,up,Cellar
+      Crypt,down,Gate
+      """
+    expect report_on(rows) == CommandResult {
+      stdout: """
+        4 zones, 7 exits, 3 floors, 1 portal
+
+        Portals
+          P1: Crypt down to Gate (line 8). Contradiction: from Crypt, down 3 times to Crypt is a loop that goes down but never up.
+
+        One-way passages
+          Crypt down to Gate (line 8)
+
+        Stairs
+          S1: Gate down to Cellar (line 2) and back (line 3). Ground floor to floor -1.
+          S2: Gate down to Well (line 4) and back (line 5). Ground floor to floor -1.
+          S3: Cellar down to Crypt (line 6) and back (line 7). Floor -1 to floor -2.
 
         """,
     }
@@ -627,6 +732,13 @@ test "--brief needs a route" with scenarios {
   with_tool(() => {
     expect brief_on(abyss, each("", "--report", "--start Pit", "--avoid Pit"))
       == refused(2, "--brief needs --from or --to")
+  })
+}
+
+test "--brief finds a zone only by its own capitals" with scenarios {
+  with_tool(() => {
+    expect brief_on("Gate,north,Harbor\nHarbor,south,Gate\n", "--to harbor")
+      == refused(2, "no zone is named \"harbor\"")
   })
 }
 
