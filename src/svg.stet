@@ -1,6 +1,7 @@
 // Draws an atlas. Whatever stands for exits lists their lines of the table in `data-lines`.
 import markup
 import ./atlas { Atlas }
+import ./corridors { Corridor }
 import ./directions
 import ./highlights { Highlights }
 import ./journey { Journey }
@@ -9,7 +10,6 @@ import ./margins
 import ./marks { Mark }
 import ./passages { Passage }
 import ./report
-import ./routes { Plan, Route }
 import ./sheet { Panel, Point, Rect, Sheet }
 import ./world { Exit, Zone }
 
@@ -18,7 +18,8 @@ const margin = 24
 const header_height = 60
 
 pub fn draw(atlas: Atlas, title: Str, trip: Journey? = none) -> Text {
-  Plan { page, routes: corridors } = routes.plan(atlas)
+  plan = corridors.plan(atlas)
+  page = plan.page
   summary = report.summary(atlas)
   heading_width = max(lettering.width(title, 30), lettering.width(summary, 12))
   inner_width = max(page.extent.width, max(heading_width, margins.least_width))
@@ -45,7 +46,7 @@ pub fn draw(atlas: Atlas, title: Str, trip: Journey? = none) -> Text {
     <text class="note" x="{margin}" y="{margin + 46}">{summary}</text>
     <g transform="translate({margin} {legend_top})">{legend.markup}</g>
     <g transform="translate({margin} {map_top})">
-    {panels}{shade_zones(atlas, page)}{draw_corridors(atlas, page, corridors, shown)}{zones}</g>
+    {panels}{shade_zones(atlas, page)}{draw_corridors(atlas, page, plan.corridors, shown)}{zones}</g>
     <g transform="translate({margin} {findings_top})">{findings.markup}</g>
     </svg>
 
@@ -119,25 +120,25 @@ fn line_list(atlas: Atlas, exits: [Exit]) -> Text {
   exits.map(exit => "{atlas.world.line_of(exit)}").join(" ")
 }
 
-// Long corridors come first, since they can spare the length that a bridge covers, and the routes
+// Long corridors come first, since they can spare the length that a bridge covers, and the lines
 // are planned for that order. The arrowheads come last, since a corridor that passes a zone would
 // cover those that point at it.
-fn draw_corridors(atlas: Atlas, page: Sheet, planned: [Route], shown: Highlights) -> Html {
-  var shades = List<Html>(), corridors = List<Html>(), arrowheads = List<Html>()
-  for route in planned.sorted_by(route => -route.length()) {
-    passage = atlas.passages[route.passage]
-    points = point_list(route.points)
+fn draw_corridors(atlas: Atlas, page: Sheet, planned: [Corridor], shown: Highlights) -> Html {
+  var shades = List<Html>(), lines = List<Html>(), arrowheads = List<Html>()
+  for corridor in planned.sorted_by(corridor => -corridor.length()) {
+    passage = atlas.passages[corridor.passage]
+    points = point_list(corridor.points)
     is_stranded = not atlas.reach.has_way_back[passage.exit.from]
     if is_stranded { shades.push("<polyline class='shade' points='{points}'/>") }
-    corridors.push(draw_corridor(atlas, passage, points, is_stranded, shown))
+    lines.push(draw_corridor(atlas, passage, points, is_stranded, shown))
     if not passage.is_two_way {
-      last_leg = point_list(route.points.last_items(2))
+      last_leg = point_list(corridor.points.last_items(2))
       arrowheads.push("<polyline class='arrowhead' points='{last_leg}'/>")
     }
   }
 
   // The rings lie on the shade, and mustn't hide where a corridor meets its zone.
-  "{shades}{shown.draw_rings(page.boxes)}{corridors}{arrowheads}"
+  "{shades}{shown.draw_rings(page.boxes)}{lines}{arrowheads}"
 }
 
 fn point_list(points: [Point]) -> Text { points.map(point => "{point.x},{point.y}").join(" ") }

@@ -1,102 +1,16 @@
-// The line that a corridor follows on the sheet.
+// Searches for a line for each corridor, which bends around zones and other diagonals if it has to.
+// This only proposes the lines, and corridors.stet checks them.
 import ./atlas { Atlas }
 import ./compass { Cell, Direction }
+import ./corridors { Corridor }
 import ./crossings { Crossings, Diagonal, Hidden, Leg }
-import ./obstacles { Obstacles }
 import ./sheet { Panel, Point, Rect, Sheet }
 import ./world { Exit }
-
-// The line for one of an atlas's passages, from where its exit starts to where that leads.
-pub data Route { passage: Size, points: List<Point> }
-
-// Measured across and then down, which is as far for a bent line as for a straight one.
-pub fn Route.length(self) -> Int {
-  (first, last) = (@points[0], @points[@points.size - 1])
-  (last.x - first.x).abs() + (last.y - first.y).abs()
-}
-
-pub data Plan { page: Sheet, routes: List<Route> }
-
-// Returns a sheet, with a route for each corridor. The router only proposes them, and each is
-// checked here.
-pub fn plan(atlas: Atlas) -> Plan {
-  claim every index in 0..atlas.passages.size {
-    result.routes.count(route => route.passage == index)
-      == if atlas.is_corridor(index) { 1 } else { 0 }
-  }
-
-  claim every route in result.routes {
-    route.passage < atlas.passages.size
-      and runs_truly(route.points, atlas.passages[route.passage].exit, result.page.boxes)
-      and avoids_zones(route.points, atlas.passages[route.passage].exit, result.page.boxes)
-  }
-
-  (page, lines) = propose(atlas)
-  zones = Obstacles(page.boxes)
-  var found = List<Route>()
-  for index, passage in atlas.passages {
-    if not atlas.is_corridor(index) { continue }
-    points = lines[index]
-    if not runs_truly(points, passage.exit, page.boxes) { panic("a corridor runs the wrong way") }
-    if not check_clear(points, passage.exit, zones) { panic("a corridor runs through a zone") }
-    found.push(Route { passage: index, points })
-  }
-
-  Plan { page, routes: found }
-}
-
-// Whether the line goes from the side that the exit names to the opposite side of the zone that it
-// leads to, and only ever in its direction. Such a line can't come back into either zone.
-fn runs_truly(points: [Point], exit: Exit, boxes: [Rect]) -> Bool {
-  [first, .., last] = points else return false
-  way = exit.direction
-  for at in 1..points.size {
-    (across, down) = signs(points[at - 1], points[at])
-    if (across != 0 and across != way.columns) or (down != 0 and down != way.rows) { return false }
-  }
-
-  signs(first, last) == (way.columns, way.rows)
-    and is_on_side(first, boxes[exit.from], way)
-    and is_on_side(last, boxes[exit.to], way.opposite())
-}
-
-fn signs(from: Point, to: Point) -> (Int, Int) { ((to.x - from.x).sign(), (to.y - from.y).sign()) }
-
-// This doesn't call `door`, so it checks that too.
-fn is_on_side(point: Point, box: Rect, side: Direction) -> Bool {
-  is_at_end(point.x, box.left, box.right(), side.columns)
-    and is_at_end(point.y, box.top, box.bottom(), side.rows)
-}
-
-fn is_at_end(place: Int, low: Int, high: Int, end: Int) -> Bool {
-  if end < 0 { place == low } else if end > 0 { place == high } else { low < place < high }
-}
-
-// No part of the line touches a zone that isn't at one of its ends.
-spec fn avoids_zones(points: [Point], exit: Exit, boxes: [Rect]) -> Bool {
-  every at in 1..points.size {
-    every zone, box in boxes {
-      if zone != exit.from and zone != exit.to {
-        not obstacles.touches(points[at - 1], points[at], box)
-      }
-    }
-  }
-}
-
-fn check_clear(points: [Point], exit: Exit, zones: Obstacles) -> Bool {
-  claim if result { avoids_zones(points, exit, zones.boxes) }
-
-  for at in 1..points.size {
-    if not zones.let_through(points[at - 1], points[at], (exit.from, exit.to)) { return false }
-  }
-
-  true
-}
 
 // How many pixels a diagonal keeps from the zones that it passes.
 const clearance = 6
 
-// A point on a route, which is in the gutter just above or below this row.
+// A point on a line, which is in the gutter just above or below this row.
 data Waypoint { point: Point, row: Int }
 
 fn Waypoint.shifted(self, offset: Point) -> Waypoint {
@@ -111,11 +25,11 @@ const least_gutter = 4 * track_width
 
 // Returns a sheet, and each passage's line on it. The gutters widen until every diagonal has a line
 // that can be followed.
-fn propose(atlas: Atlas) -> (Sheet, List<List<Point>>) {
+pub fn propose(atlas: Atlas) -> (Sheet, List<List<Point>>) {
   var gutter = least_gutter
   loop {
     page = sheet.measure(atlas, gutter)
-    if route_all(atlas, page) is some(lines) { return (page, lines) }
+    if draft_all(atlas, page) is some(lines) { return (page, lines) }
     gutter = (gutter * 3 / 2).round_up(2 * track_width)
   }
 }
@@ -123,42 +37,42 @@ fn propose(atlas: Atlas) -> (Sheet, List<List<Point>>) {
 // A corridor leaves by the side or corner that its direction names, and enters by the opposite one.
 // It's straight, unless it's a diagonal with a zone or another diagonal in its way. A stair or a
 // portal gets an empty line. Returns none if a gutter is too crowded.
-fn route_all(atlas: Atlas, page: Sheet) -> List<List<Point>>? {
-  var lines = List.filled_by(atlas.passages.size, _ => List<Point>()), trips = List<Trip>()
+fn draft_all(atlas: Atlas, page: Sheet) -> List<List<Point>>? {
+  var lines = List.filled_by(atlas.passages.size, _ => List<Point>()), courses = List<Course>()
   for index, passage in atlas.passages {
     if not atlas.is_corridor(index) { continue }
-    trip = Trip(page, atlas.cells, index, passage.exit)
-    lines[index] = [trip.first.point, trip.last.point]
-    if passage.exit.direction.is_diagonal() { trips.push(trip) }
+    course = Course(page, atlas.cells, index, passage.exit)
+    lines[index] = [course.first.point, course.last.point]
+    if passage.exit.direction.is_diagonal() { courses.push(course) }
   }
 
   // A typical diagonal should be in only a few tiles.
-  (pitch, parts) = (page.panels[0].column_pitch(), 16 * max(trips.size, 1))
-  width = trips.sum(trip => (trip.last.point.x - trip.first.point.x).abs()) / parts
-  height = trips.sum(trip => (trip.last.point.y - trip.first.point.y).abs()) / parts
+  (pitch, parts) = (page.panels[0].column_pitch(), 16 * max(courses.size, 1))
+  width = courses.sum(course => (course.last.point.x - course.first.point.x).abs()) / parts
+  height = courses.sum(course => (course.last.point.y - course.first.point.y).abs()) / parts
   var laid = Crossings(pitch + width, pitch + height)
 
   // Short diagonals go first, since they have the least room to bend.
-  var to_bend = List<Trip>()
-  for trip in trips.sorted_by(trip => trip.diagonal.depth.0) {
-    leg = trip.leg(trip.first.point, trip.last.point)
-    is_straight = is_clear(page.panel(trip.ends[0].floor), trip.first, trip.last, trip.ends)
+  var to_bend = List<Course>()
+  for course in courses.sorted_by(course => course.diagonal.depth.0) {
+    leg = course.leg(course.first.point, course.last.point)
+    is_straight = is_clear(page.panel(course.ends[0].floor), course.first, course.last, course.ends)
       and laid.try_leg(leg, Hidden()) is not none
-    if is_straight { laid.add(leg) } else { to_bend.push(trip) }
+    if is_straight { laid.add(leg) } else { to_bend.push(course) }
   }
 
   offsets = track_offsets(page.panels[0].gutter)
-  for trip in to_bend {
-    points = try trip.bend(page.panel(trip.ends[0].floor), offsets, laid)
-    for at in 1..points.size { laid.add(trip.leg(points[at - 1], points[at])) }
-    lines[trip.diagonal.passage] = points
+  for course in to_bend {
+    points = try course.bend(page.panel(course.ends[0].floor), offsets, laid)
+    for at in 1..points.size { laid.add(course.leg(points[at - 1], points[at])) }
+    lines[course.diagonal.passage] = points
   }
 
   lines
 }
 
 // Where a corridor has to go.
-data Trip {
+data Course {
   diagonal: Diagonal,
   heading: Direction,
   ends: [Cell; 2],
@@ -166,14 +80,14 @@ data Trip {
   last: Waypoint,
 }
 
-fn Trip.new(page: Sheet, cells: [Cell], passage: Size, exit: Exit) -> Trip {
+fn Course.new(page: Sheet, cells: [Cell], passage: Size, exit: Exit) -> Course {
   (from, to) = (cells[exit.from], cells[exit.to])
   first = door(page.boxes[exit.from], exit.direction)
   last = door(page.boxes[exit.to], exit.direction.opposite())
 
-  // The picture draws longer routes first, and otherwise keeps their order.
-  depth = (Route { passage, points: [first, last] }.length(), -passage)
-  Trip {
+  // The picture draws longer corridors first, and otherwise keeps their order.
+  depth = (Corridor { passage, points: [first, last] }.length(), -passage)
+  Course {
     diagonal: Diagonal { passage, depth, span: crossings.distance(first, last) },
     heading: exit.direction,
     ends: [from, to],
@@ -182,7 +96,7 @@ fn Trip.new(page: Sheet, cells: [Cell], passage: Size, exit: Exit) -> Trip {
   }
 }
 
-fn Trip.leg(self, from: Point, to: Point) -> Leg {
+fn Course.leg(self, from: Point, to: Point) -> Leg {
   Leg {
     diagonal: @diagonal,
     from,
@@ -212,7 +126,7 @@ const least_tries = 30_000
 // The start of a line that's being tried, or one of its bends.
 data Bend {
   waypoint: Waypoint,
-  stop: Size,       // which of the trip's stops it's at
+  stop: Size,       // which of the course's stops it's at
   in_sight: Size,   // how many more of those it could go straight to
   hidden: Hidden,   // what the leg that leads here hides, or has hidden
   tries: Size = 0,  // for the next leg
@@ -221,7 +135,7 @@ data Bend {
 // Follows the gutters and never turns back, but goes straight from each bend for as long as the way
 // is clear. Where another diagonal is in the way, it tries bending sooner, then other tracks, and
 // then moving the bend before. Returns none if that keeps failing.
-fn Trip.bend(self, panel: Panel, offsets: [Point], laid: Crossings) -> List<Point>? {
+fn Course.bend(self, panel: Panel, offsets: [Point], laid: Crossings) -> List<Point>? {
   stops = [@first] + junctions(panel, @ends[0], @ends[1], @heading) + [@last]
   var line: List<Bend> = [
     Bend {
@@ -264,7 +178,7 @@ fn Trip.bend(self, panel: Panel, offsets: [Point], laid: Crossings) -> List<Poin
 }
 
 // How many stops ahead it gets before a zone is in the way. Far off, it doesn't look at every one.
-fn Trip.count_in_sight(self, panel: Panel, from: Waypoint, ahead: [Waypoint]) -> Size {
+fn Course.count_in_sight(self, panel: Panel, from: Waypoint, ahead: [Waypoint]) -> Size {
   var count = 1
   while count < ahead.size {
     further = min(count + 1 + count / 8, ahead.size)

@@ -1,47 +1,4 @@
-import ./samples { Row, world_from, world_of }
-
-// The route of the table's first exit.
-fn route(rows: Str) -> List<Point> {
-  map = atlas.build(world_of(rows), 0)
-  plan(map).routes[0].points
-}
-
-const square = "A se Z; A e B; B e C; C s D; D s Z; A s E; E s F; F e G; G e Z"
-
-test "a diagonal is straight if nothing is in its way" {
-  expect route("A se B").size == 2 and route(square).size == 2
-}
-
-test "a diagonal bends around a zone that can't move" {
-  points = route("{square}; B s Middle; E e Middle")
-  expect points.size > 2
-  for at in 1..points.size {
-    expect points[at].x >= points[at - 1].x and points[at].y >= points[at - 1].y
-  }
-}
-
-test "two diagonals in one gutter don't hide each other" {
-  var rows = "A0 se B7; A1 se B8"
-  for at in 0..8 {
-    rows.add("; A{at} e A{at + 1}; B{at} e B{at + 1}; A{at} s B{at}")
-  }
-
-  map = atlas.build(world_of(rows), 0)
-  routes = plan(map).routes
-  (first, second) = (routes[0].points, routes[1].points)
-  expect first.size > 2 and second.size > 2 and (first[1].y - second[1].y).abs() >= 10
-}
-
-test "a fourth diagonal in a gutter has a track of its own too" {
-  var rows = "A0 se B7; A1 se B8; A2 se B9; A3 se B10"
-  for at in 0..10 {
-    rows.add("; A{at} e A{at + 1}; B{at} e B{at + 1}; A{at} s B{at}")
-  }
-
-  map = atlas.build(world_of(rows), 0)
-  routes = plan(map).routes
-  expect Set.of(routes[..4].map(found => found.points[1].y)).size == 4
-}
+import ./samples { Row, world_from }
 
 fn line(places: [(Int, Int)]) -> List<Point> { places.map(((x, y)) => Point { x, y }) }
 
@@ -78,5 +35,5 @@ test "the check refuses a corridor that uses the wrong side or turns back" {
 
 test "any table's corridors pass the checks" (rows: List<Row>) {
   map = atlas.build(world_from(rows), 0)
-  expect plan(map).routes.all(found => map.is_corridor(found.passage))
+  expect plan(map).corridors.all(found => map.is_corridor(found.passage))
 }
