@@ -2,6 +2,7 @@
 // search in drafting.stet is free to change, since nothing here trusts it.
 import ./atlas { Atlas }
 import ./compass { Direction }
+import ./crossings { Layer }
 import ./drafting
 import ./obstacles { Obstacles }
 import ./sheet { Point, Rect, Sheet }
@@ -10,10 +11,8 @@ import ./world { Exit }
 // The line for one of an atlas's passages, from where its exit starts to where that leads.
 pub data Corridor { passage: Size, points: List<Point> }
 
-// Measured across and then down, which is as far for a bent line as for a straight one.
-pub fn Corridor.length(self) -> Int {
-  (first, last) = (@points[0], @points[@points.size - 1])
-  (last.x - first.x).abs() + (last.y - first.y).abs()
+pub fn Corridor.layer(self) -> Layer {
+  crossings.layer_of(@passage, @points[0], @points[@points.size - 1])
 }
 
 pub data Plan { page: Sheet, corridors: List<Corridor> }

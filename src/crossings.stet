@@ -10,9 +10,17 @@ import ./sheet { Point }
 const reach = 6.5
 const whole_reach = 7
 
-// Of two diagonals, the one with the greater `depth` is drawn underneath. `span` is the distance
-// between its ends, which no line can be shorter than.
-pub data Diagonal { passage: Size, depth: (Int, Int), span: F64 }
+// A corridor's place in the order of drawing. One with a lower layer is underneath.
+pub type Layer = (Int, Size)
+
+// Long corridors go underneath, since they can spare the length that a bridge covers. The search
+// for lines and the picture both go by this, so what's hidden is what the search allowed for.
+pub fn layer_of(passage: Size, first: Point, last: Point) -> Layer {
+  (-taxicab_distance(first, last), passage)
+}
+
+// `span` is the distance between its ends, which no line can be shorter than.
+pub data Diagonal { passage: Size, layer: Layer, span: F64 }
 
 // A straight part of a diagonal's line.
 pub data Leg { diagonal: Diagonal, from: Point, to: Point, length: F64, ends_in_bend: Bool }
@@ -52,7 +60,7 @@ pub fn Crossings.try_leg(self, leg: Leg, so_far: Hidden) -> Hidden? {
       met.add(index)
       if bends_on(other, leg) { return none }
 
-      (under, over) = if leg.diagonal.depth > other.diagonal.depth {
+      (under, over) = if leg.diagonal.layer < other.diagonal.layer {
         (leg, other)
       } else {
         (other, leg)
@@ -99,6 +107,9 @@ pub fn x_at(high: Point, low: Point, y: Int) -> Int {
 pub fn distance(a: Point, b: Point) -> F64 {
   (F64(b.x - a.x) * F64(b.x - a.x) + F64(b.y - a.y) * F64(b.y - a.y)).sqrt()
 }
+
+// Measured across and then down, which is as far for a bent line as for a straight one.
+pub fn taxicab_distance(a: Point, b: Point) -> Int { (b.x - a.x).abs() + (b.y - a.y).abs() }
 
 // How far a point is along a leg, and how far to one side.
 fn Leg.locate(self, point: Point) -> (F64, F64) {

@@ -1,7 +1,7 @@
 // A leg of a diagonal that's this long in all. The longer of two is underneath.
 fn leg(passage: Size, span: Int, ends: [Int; 4], ends_in_bend: Bool = false) -> Leg {
   (from, to) = (Point { x: ends[0], y: ends[1] }, Point { x: ends[2], y: ends[3] })
-  diagonal = Diagonal { passage, depth: (span, -passage), span: F64(span) }
+  diagonal = Diagonal { passage, layer: (-span, passage), span: F64(span) }
   Leg { diagonal, from, to, length: distance(from, to), ends_in_bend }
 }
 

@@ -2,7 +2,6 @@
 // This only proposes the lines, and corridors.stet checks them.
 import ./atlas { Atlas }
 import ./compass { Cell, Direction }
-import ./corridors { Corridor }
 import ./crossings { Crossings, Diagonal, Hidden, Leg }
 import ./sheet { Panel, Point, Rect, Sheet }
 import ./world { Exit }
@@ -54,7 +53,7 @@ fn draft_all(atlas: Atlas, page: Sheet) -> List<List<Point>>? {
 
   // Short diagonals go first, since they have the least room to bend.
   var to_bend = List<Course>()
-  for course in courses.sorted_by(course => course.diagonal.depth.0) {
+  for course in courses.sorted_by(course => course.length()) {
     leg = course.leg(course.first.point, course.last.point)
     is_straight = is_clear(page.panel(course.ends[0].floor), course.first, course.last, course.ends)
       and laid.try_leg(leg, Hidden()) is not none
@@ -84,17 +83,17 @@ fn Course.new(page: Sheet, cells: [Cell], passage: Size, exit: Exit) -> Course {
   (from, to) = (cells[exit.from], cells[exit.to])
   first = door(page.boxes[exit.from], exit.direction)
   last = door(page.boxes[exit.to], exit.direction.opposite())
-
-  // The picture draws longer corridors first, and otherwise keeps their order.
-  depth = (Corridor { passage, points: [first, last] }.length(), -passage)
+  layer = crossings.layer_of(passage, first, last)
   Course {
-    diagonal: Diagonal { passage, depth, span: crossings.distance(first, last) },
+    diagonal: Diagonal { passage, layer, span: crossings.distance(first, last) },
     heading: exit.direction,
     ends: [from, to],
     first: Waypoint { point: first, row: from.row },
     last: Waypoint { point: last, row: to.row },
   }
 }
+
+fn Course.length(self) -> Int { crossings.taxicab_distance(@first.point, @last.point) }
 
 fn Course.leg(self, from: Point, to: Point) -> Leg {
   Leg {

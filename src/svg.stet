@@ -120,12 +120,10 @@ fn line_list(atlas: Atlas, exits: [Exit]) -> Text {
   exits.map(exit => "{atlas.world.line_of(exit)}").join(" ")
 }
 
-// Long corridors come first, since they can spare the length that a bridge covers, and the lines
-// are planned for that order. The arrowheads come last, since a corridor that passes a zone would
-// cover those that point at it.
+// The arrowheads come last, since a corridor that passes a zone would cover those that point at it.
 fn draw_corridors(atlas: Atlas, page: Sheet, planned: [Corridor], shown: Highlights) -> Html {
   var shades = List<Html>(), lines = List<Html>(), arrowheads = List<Html>()
-  for corridor in planned.sorted_by(corridor => -corridor.length()) {
+  for corridor in planned.sorted_by(corridor => corridor.layer()) {
     passage = atlas.passages[corridor.passage]
     points = point_list(corridor.points)
     is_stranded = not atlas.reach.has_way_back[passage.exit.from]
