@@ -126,9 +126,22 @@ const least_tries = 30_000
 data Bend {
   waypoint: Waypoint,
   stop: Size,       // which of the course's stops it's at
-  in_sight: Size,   // how many more of those it could go straight to
+  in_sight: Size,   // how many more of those it could go straight to, which is at least one
   hidden: Hidden,   // what the leg that leads here hides, or has hidden
-  tries: Size = 0,  // for the next leg
+  stride: Size,     // how many stops ahead the next leg to try ends
+  track: Size = 0,  // and at which of the offsets
+}
+
+fn Bend.new(waypoint: Waypoint, stop: Size, in_sight: Size, take hidden: Hidden) -> Bend {
+  Bend { waypoint, stop, in_sight, hidden, stride: in_sight }
+}
+
+// Returns the stop and the track at which to end the next leg. On each track in turn, it tries the
+// furthest stop in sight, then one half as far, and so on down to the very next.
+fn Bend.next_try(edit self) -> (Size, Size) {
+  (stop, track) = (@stop + @stride, @track)
+  if @stride > 1 { @stride /= 2 } else { (@stride, @track) = (@in_sight, @track + 1) }
+  (stop, track)
 }
 
 // Follows the gutters and never turns back, but goes straight from each bend for as long as the way
@@ -136,31 +149,22 @@ data Bend {
 // then moving the bend before. Returns none if that keeps failing.
 fn Course.bend(self, panel: Panel, offsets: [Point], laid: Crossings) -> List<Point>? {
   stops = [@first] + junctions(panel, @ends[0], @ends[1], @heading) + [@last]
-  var line: List<Bend> = [
-    Bend {
-      waypoint: @first,
-      stop: 0,
-      in_sight: @count_in_sight(panel, @first, stops[1..]),
-      hidden: Hidden(),
-    },
-  ]
+  var line: List<Bend> = [Bend(@first, 0, @count_in_sight(panel, @first, stops[1..]), Hidden())]
   var hidden = Hidden(), dead_ends = Set<Point>()
 
   // This grows faster than the number of tracks, so in wide enough gutters it's always enough.
   for _ in 0..least_tries + 16 * stops.size + panel.gutter * panel.gutter.bit_width() {
     if line.is_empty() { break }
     edit here = line[line.size - 1]
-    halvings = here.in_sight.bit_width()
-    if here.tries == halvings * offsets.size {
+    if here.track == offsets.size {
       dead_ends.add(here.waypoint.point)
       for passage, length in here.hidden { hidden[passage] -= length }
       _ = line.pop()
       continue
     }
 
-    stop = here.stop + (here.in_sight >> (here.tries % halvings))
-    next = stops[stop].shifted(offsets[here.tries / halvings])
-    here.tries += 1
+    (stop, track) = here.next_try()
+    next = stops[stop].shifted(offsets[track])
     is_last = stop == stops.size - 1
     if (is_last and next != @last) or dead_ends.has(next.point) { continue }
     if not goes(@heading, here.waypoint.point, next.point) { continue }
@@ -169,8 +173,7 @@ fn Course.bend(self, panel: Panel, offsets: [Point], laid: Crossings) -> List<Po
     if is_last { return line.map(bend => bend.waypoint.point) + [next.point] }
 
     for passage, length in added { hidden.get_or_insert(passage, 0.0) += length }
-    in_sight = @count_in_sight(panel, next, stops[stop + 1..])
-    line.push(Bend { waypoint: next, stop, in_sight, hidden: added })
+    line.push(Bend(next, stop, @count_in_sight(panel, next, stops[stop + 1..]), added))
   }
 
   none
