@@ -6,6 +6,7 @@ part untangling
 
 import sorted
 import ./compass { Axis }
+import ./effort { Effort }
 import ./groups { Groups }
 import ./spacing { Gap, Spacing }
 import ./world { Exit, Zone }
@@ -16,25 +17,20 @@ const diagonal_strength = 3
 // Compacting one axis can make room on the other, but later passes gain little.
 const compacting_passes = 3
 
-// Pushing a lane takes about as long as this many steps.
-const steps_to_push = 3
-
 pub data Spot { column: Int, row: Int }
 
 type Lanes { groups: Groups, pulls: List<Gap>, spacing: Spacing }
 
-// `lanes` has the columns and then the rows. An axis here is an index into it. `effort` is how many
-// more steps may be spent on looks.
-type Island { zone_count: Size, corridors: List<Exit>, lanes: List<Lanes>, effort: Int }
+// `lanes` has the columns and then the rows. An axis here is an index into it.
+type Island { zone_count: Size, corridors: List<Exit>, lanes: List<Lanes> }
 
 // Returns a spot for each zone, counting from 0. The corridors mustn't contradict or collide. If
 // the effort runs out, the island is only less neat.
-pub fn lay_out(zone_count: Size, corridors: [Exit], edit effort: Int) -> List<Spot> {
+pub fn lay_out(zone_count: Size, corridors: [Exit], edit effort: Effort) -> List<Spot> {
   lanes = [Axis.column, Axis.row].map(axis => Lanes(zone_count, corridors, axis))
-  var island = Island { zone_count, corridors, lanes, effort }
-  island.untangle()
-  island.compact()
-  effort = island.effort
+  var island = Island { zone_count, corridors, lanes }
+  island.untangle(edit effort)
+  island.compact(edit effort)
   List.filled_by(zone_count, zone => Spot { column: island.at(0, zone), row: island.at(1, zone) })
 }
 
@@ -64,9 +60,9 @@ fn Island.at(self, axis: Size, zone: Zone) -> Int {
   @lanes[axis].spacing.positions[@lane(axis, zone)]
 }
 
-fn Island.compact(edit self) {
+fn Island.compact(edit self, edit effort: Effort) {
   for _ in 0..compacting_passes {
-    for axis in 0..2 { @separate(axis) }
+    for axis in 0..2 { @separate(axis, edit effort) }
   }
 }
 
@@ -74,7 +70,7 @@ fn Island.compact(edit self) {
 // as short as the effort allows while lanes that face each other keep their order. After this has
 // run on both axes, no two zones share a spot and no straight corridor touches a third zone, and
 // running it again keeps that so.
-fn Island.separate(edit self, axis: Size) {
+fn Island.separate(edit self, axis: Size, edit effort: Effort) {
   gaps = @lanes[axis].pulls + @facing_gaps(axis)
   fences = @fence_gaps(axis)
   edit lanes = @lanes[axis]
@@ -82,26 +78,25 @@ fn Island.separate(edit self, axis: Size) {
 
   // A fence is only for looks, so it gives way if lanes had to be moved apart through it, and
   // putting them back is impossible or has taken too long.
-  reserve = @effort * 3 / 4
+  limit = effort.limit(:fencing)
   for fence in fences {
-    if @effort > reserve or @lanes[axis].spacing.slack(fence) >= 0 { _ = @add(axis, fence) }
+    if effort.is_within(limit) or @lanes[axis].spacing.slack(fence) >= 0 {
+      _ = @add(axis, fence, edit effort)
+    }
   }
 
-  @tighten(axis)
+  @lanes[axis].spacing.tighten(edit effort)
 }
 
 // Returns false if the gaps so far don't allow this one.
-fn Island.add(edit self, axis: Size, gap: Gap) -> Bool {
+fn Island.add(edit self, axis: Size, gap: Gap, edit effort: Effort) -> Bool {
   edit spacing = @lanes[axis].spacing
   earlier = spacing.pushes
   var fits = true
   spacing.add(gap) catch _ { fits = false }
-  @effort -= steps_to_push * (spacing.pushes - earlier)
+  effort.spend_on_pushes(spacing.pushes - earlier)
   fits
 }
-
-// This leaves most of the effort for what comes after.
-fn Island.tighten(edit self, axis: Size) { @effort -= @lanes[axis].spacing.tighten(@effort / 3) }
 
 // Returns a gap between each lane and those that it faces.
 fn Island.facing_gaps(self, axis: Size) -> List<Gap> { @sweep(axis, @lane_bars(axis), 1) }

@@ -1,27 +1,30 @@
 // Gives each zone a cell. Islands get floors from their stairs, and are packed side by side.
 import graph
 import ./compass { Cell }
+import ./effort { Effort }
 import ./groups { Groups }
 import ./island { Spot }
 import ./shelves
 import ./spacing { Gap, Spacing }
 import ./world { Exit }
 
-// A whole map gets about this many steps to look neat, which take a few seconds.
-const layout_effort = 200_000_000
-
 // `drawn` has the corridors and stairs, which mustn't contradict or collide.
 pub fn place(
   zone_count: Size,
   drawn: [Exit],
   portals: [Exit],
-  effort: Int = layout_effort,
+  effort: Effort = Effort(),
 ) -> List<Cell> {
   corridors = drawn.filter(exit => not exit.direction.is_stair())
   islands = groups.linked(zone_count, corridors.map(exit => exit.ends()))
-  floors =
-    island_floors(islands, drawn.filter(exit => exit.direction.is_stair()), portals, effort / 3)
-  plans = island_plans(islands, corridors, effort)
+  var for_floors = effort, for_islands = effort
+  floors = island_floors(
+    islands,
+    drawn.filter(exit => exit.direction.is_stair()),
+    portals,
+    edit for_floors,
+  )
+  plans = island_plans(islands, corridors, edit for_islands)
 
   var cells = List.filled(zone_count, Cell { column: 0, row: 0, floor: 0 })
   for floor, sharing in List
@@ -45,7 +48,7 @@ pub fn place(
 }
 
 // Returns each island's spots, in the order of its members.
-fn island_plans(islands: Groups, corridors: [Exit], effort: Int) -> List<List<Spot>> {
+fn island_plans(islands: Groups, corridors: [Exit], edit effort: Effort) -> List<List<Spot>> {
   var as_member = List<Size>.filled(islands.of_item.size, 0)
   for members in islands.members {
     for member, zone in members { as_member[zone] = member }
@@ -60,16 +63,15 @@ fn island_plans(islands: Groups, corridors: [Exit], effort: Int) -> List<List<Sp
     })
   }
 
-  // Islands share the effort by their sizes. Small ones go first, and pass on what they don't need.
+  // Small islands go first, since they have effort to spare for the large ones.
   var plans = List.filled_by(inside.size, _ => List<Spot>())
-  var effort_left = effort, zones_left = as_member.size
+  var zones_left = as_member.size
   sizes = islands.members.map(members => members.size)
   for index in List.filled_by(sizes.size, index => index).sorted_by(index => sizes[index]) {
     size = sizes[index]
-    var share = effort_left * size / zones_left
-    effort_left -= share
+    var share = effort.split_off(size, zones_left)
     plans[index] = island.lay_out(size, inside[index], edit share)
-    effort_left += share
+    effort.take_back(share)
     zones_left -= size
   }
 
@@ -86,7 +88,12 @@ fn extent_of(spots: [Spot]) -> shelves.Extent {
 }
 
 // In each part of the world that exits join, the first zone is on floor 0.
-fn island_floors(islands: Groups, stairs: [Exit], portals: [Exit], effort: Int) -> List<Int> {
+fn island_floors(
+  islands: Groups,
+  stairs: [Exit],
+  portals: [Exit],
+  edit effort: Effort,
+) -> List<Int> {
   count = islands.members.size
   climbs = stairs.map(stair => {
     upward = stair.facing_forward(:floor)
@@ -114,7 +121,7 @@ fn island_floors(islands: Groups, stairs: [Exit], portals: [Exit], effort: Int) 
     }
   }
 
-  _ = heights.tighten(effort)
+  heights.tighten(edit effort)
   parts = groups.linked(count, heights.gaps.map(gap => (Int(gap.before), Int(gap.after))))
   List.filled_by(count, index => {
     first = parts.members[parts.of_item[index]][0]

@@ -94,7 +94,7 @@ test "a layout is sound wherever its effort runs out" (seed: u8, effort: u16) {
     if map.reasons[index] is none { drawn.push(passage.exit) } else { undrawn.push(passage.exit) }
   }
 
-  expect_sound_at(map, place(map.cells.size, drawn, undrawn, Int(effort) / 8))
+  expect_sound_at(map, place(map.cells.size, drawn, undrawn, Effort(Int(effort) / 8)))
 }
 
 // Counts the places where a north-south corridor crosses an east-west one.

@@ -2,6 +2,7 @@
 part tightening
 
 import graph
+import ./effort { Effort }
 
 // `after` has to be at least `least` beyond `before`. A gap with some strength pulls them together.
 pub data Gap { before: Size, after: Size, least: Size, strength: Size = 0 }

@@ -39,6 +39,12 @@ fn loose(wishes: [Wish]) -> Spacing {
   }))
 }
 
+// Tightening may spend a third of an effort.
+fn Spacing.tighten_for(edit self, steps: Int) {
+  var effort = Effort(3 * steps)
+  @tighten(edit effort)
+}
+
 fn expect_least_strain(spacing: Spacing) {
   expect is_satisfied(spacing.gaps, spacing.positions)
 
@@ -53,14 +59,14 @@ fn expect_least_strain(spacing: Spacing) {
 
 test "tightening finds the least strain" (wishes: List<Wish>) {
   var spacing = loose(wishes)
-  _ = spacing.tighten(1_000_000)
+  spacing.tighten_for(1_000_000)
   expect_least_strain(spacing)
 }
 
 test "it finds it again once more gaps are added" (wishes: List<Wish>, later: List<Wish>) {
   var spacing = loose(wishes)
   for wish in later {
-    _ = spacing.tighten(1_000_000)
+    spacing.tighten_for(1_000_000)
     spacing.add(Gap {
       before: wish.before,
       after: wish.after,
@@ -68,7 +74,7 @@ test "it finds it again once more gaps are added" (wishes: List<Wish>, later: Li
     }) catch _ {}
   }
 
-  _ = spacing.tighten(1_000_000)
+  spacing.tighten_for(1_000_000)
   expect_least_strain(spacing)
 }
 
@@ -78,7 +84,7 @@ test "tightening that's cut short keeps the gaps, and does no harm" (
 ) {
   var spacing = loose(wishes)
   earlier = strain(spacing.gaps, spacing.positions)
-  _ = spacing.tighten(Int(effort))
+  spacing.tighten_for(Int(effort))
   expect is_satisfied(spacing.gaps, spacing.positions)
   expect strain(spacing.gaps, spacing.positions) <= earlier
 }

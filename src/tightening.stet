@@ -15,25 +15,25 @@ type Balance {
   forces: List<Int>,       // how hard it's pulled and pressed forward, on balance
   delays: List<Int>,       // in `advance`, how far the first item goes before this one has to
   reached_by: List<Size>,  // the gap that gave it that delay
-  steps: Int = 0,
 }
 
 const unreached = Int.max_value()
 
 // Moves items until the strain, which is the sum of each gap's length times its strength, is the
-// least that the gaps allow, or until it has taken about `effort` steps. Returns how many it took.
+// least that the gaps allow, or until it has spent its share of the effort.
 //
 // Only distances matter, so items only move forward, and no further than they have to. Afterward
 // the lowest position is 0.
-pub fn Spacing.tighten(edit self, effort: Int) -> Int {
+pub fn Spacing.tighten(edit self, edit effort: Effort) {
+  limit = effort.limit(:tightening)
   var balance = @balance()
 
   // Small moves come first, so that the effort doesn't all go on one corner of a large map.
   var pulled = List.filled_by(@positions.size, item => Size(item)), most_moved = 16
-  while not pulled.is_empty() and balance.steps < effort {
+  while not pulled.is_empty() and effort.is_within(limit) {
     for item in pulled {
-      while balance.forces[item] > 0 and balance.steps < effort {
-        last = @advance(item, most_moved, edit balance) else break
+      while balance.forces[item] > 0 and effort.is_within(limit) {
+        last = @advance(item, most_moved, edit balance, edit effort) else break
         @bear(item, last, edit balance)
       }
     }
@@ -43,7 +43,6 @@ pub fn Spacing.tighten(edit self, effort: Int) -> Int {
   }
 
   @start_at_zero()
-  balance.steps
 }
 
 // Takes the load off each gap that has slack, and adds up what's then left on each item.
@@ -70,14 +69,20 @@ fn Spacing.balance(edit self) -> Balance {
 // Moves an item forward. It takes along those that it comes to press on, and those behind that have
 // a load on it, and so on, until they meet one with a backward force. Returns that one, or none if
 // it stopped because too many were moving.
-fn Spacing.advance(edit self, first: Size, most_moved: Int, edit balance: Balance) -> Size? {
+fn Spacing.advance(
+  edit self,
+  first: Size,
+  most_moved: Int,
+  edit balance: Balance,
+  edit effort: Effort,
+) -> Size? {
   var reached: List<Size> = [first], moving: List<Size> = [first], next = 0
   var ahead = Heap<(Int, Size)>(), distance = 0
   balance.delays[first] = 0
   while balance.forces[moving[next]] >= 0 and next < most_moved {
     item = moving[next]
     next += 1
-    balance.steps += 1 + balance.links[item].size
+    effort.spend(1 + balance.links[item].size)
     for link in balance.links[item] {
       other = Size(link.other)
       if balance.delays[other] <= distance { continue }

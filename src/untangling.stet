@@ -5,10 +5,6 @@
 // only for looks: it may give up, and `Island.separate` is what keeps zones apart.
 part of island
 
-// After tracing this many places, an island is left as it is. Only many thousands of zones
-// get that far.
-const places_per_island = 20_000_000
-
 // A piece that would take one round past this many places isn't traced, which limits the memory.
 const places_per_round = 2_000_000
 
@@ -25,25 +21,27 @@ type Side = before | after
 // One way to part two pieces. A lower rank is better, and then a smaller push.
 data Remedy { axis: Size, gap: Gap, rank: Int, push: Int }
 
-fn Island.untangle(edit self) {
+fn Island.untangle(edit self, edit effort: Effort) {
   pieces = @pieces()
-  var tolerated = Set<Clash>(), places_left = places_per_island
-  reserve = @effort / 2  // for compacting
-  for axis in 0..2 { @tighten(axis) }
-  while places_left > 0 and @effort > reserve {
+  var tolerated = Set<Clash>()
+  limit = effort.limit(:untangling)
+  @settle(edit effort)
+  while effort.may_trace(limit) {
     (clashes, traced) = @first_clashes(pieces, tolerated)
     if clashes.is_empty() { return }
-    work = traced + 8 * pieces.size  // Settling the lanes takes time too.
-    places_left -= work
-    @effort -= work
+    effort.spend_on_tracing(traced, pieces.size)
 
     for clash in clashes {
-      if @effort <= reserve { break }
-      if not @part(pieces[clash.earlier], pieces[clash.later]) { tolerated.add(clash) }
+      if not effort.is_within(limit) { break }
+      if not @part(pieces[clash.earlier], pieces[clash.later], edit effort) { tolerated.add(clash) }
     }
 
-    for axis in 0..2 { @tighten(axis) }
+    @settle(edit effort)
   }
+}
+
+fn Island.settle(edit self, edit effort: Effort) {
+  for edit lanes in @lanes { lanes.spacing.tighten(edit effort) }
 }
 
 // Breadth first, with each corridor as soon as both of its ends are known.
@@ -135,7 +133,7 @@ fn Island.first_clashes(self, pieces: [Piece], tolerated: Set<Clash>) -> (List<C
 }
 
 // Adds the best gap that keeps two pieces apart. Returns false if the gaps so far allow none.
-fn Island.part(edit self, earlier: Piece, later: Piece) -> Bool {
+fn Island.part(edit self, earlier: Piece, later: Piece, edit effort: Effort) -> Bool {
   var remedies = List<Remedy>()
   for axis in 0..2 {
     (mine, theirs) = (@span(axis, later), @span(axis, earlier))
@@ -144,7 +142,7 @@ fn Island.part(edit self, earlier: Piece, later: Piece) -> Bool {
   }
 
   for remedy in remedies.sorted_by(remedy => (remedy.rank, remedy.push)) {
-    if @add(remedy.axis, remedy.gap) { return true }
+    if @add(remedy.axis, remedy.gap, edit effort) { return true }
   }
 
   false
