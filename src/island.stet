@@ -1,64 +1,37 @@
 // Lays out an island, which is a set of zones that corridors join.
 //
-// Zones that north-south corridors join share a column, and zones that east-west ones join share a
-// row. Such a set is a lane. Only whole lanes move, so the corridors keep their directions.
+// Only whole lanes move, so the corridors keep their directions.
 part untangling
 
 import sorted
-import ./compass { Axis }
 import ./effort { Effort }
-import ./groups { Groups }
+import ./lanes { Lanes }
 import ./spacing { Gap, Spacing }
 import ./world { Exit, Zone }
-
-// A stretched diagonal is harder to read than a stretched straight corridor, so it pulls harder.
-const diagonal_strength = 3
 
 // Compacting one axis can make room on the other, but later passes gain little.
 const compacting_passes = 3
 
 pub data Spot { column: Int, row: Int }
 
-type Lanes { groups: Groups, pulls: List<Gap>, spacing: Spacing }
-
-// `lanes` has the columns and then the rows. An axis here is an index into it.
-type Island { zone_count: Size, corridors: List<Exit>, lanes: List<Lanes> }
+// `lanes` has the columns and then the rows, and `spacings` has where they are. An axis here is an
+// index into those.
+type Island { zone_count: Size, corridors: List<Exit>, lanes: [Lanes; 2], spacings: [Spacing; 2] }
 
 // Returns a spot for each zone, counting from 0. The corridors mustn't contradict or collide. If
 // the effort runs out, the island is only less neat.
 pub fn lay_out(zone_count: Size, corridors: [Exit], edit effort: Effort) -> List<Spot> {
-  lanes = [Axis.column, Axis.row].map(axis => Lanes(zone_count, corridors, axis))
-  var island = Island { zone_count, corridors, lanes }
+  (columns, rows) = (Lanes(zone_count, corridors, :column), Lanes(zone_count, corridors, :row))
+  spacings = [columns.pushed_apart(), rows.pushed_apart()]
+  var island = Island { zone_count, corridors, lanes: [columns, rows], spacings }
   island.untangle(edit effort)
   island.compact(edit effort)
   List.filled_by(zone_count, zone => Spot { column: island.at(0, zone), row: island.at(1, zone) })
 }
 
-fn Lanes.new(zone_count: Size, corridors: [Exit], axis: Axis) -> Lanes {
-  level = corridors.filter(exit => exit.direction.along(axis) == 0)
-  lanes = groups.linked(zone_count, level.map(exit => exit.ends()))
-  var pulls = List<Gap>()
-  for exit in corridors {
-    if exit.direction.along(axis) == 0 { continue }
-    onward = exit.facing_forward(axis)
-    strength = if exit.direction.is_diagonal() { diagonal_strength } else { 1 }
-    pulls.push(Gap {
-      before: lanes.of_item[onward.from],
-      after: lanes.of_item[onward.to],
-      least: 1,
-      strength,
-    })
-  }
-
-  spacing = Spacing.pushed_apart(List.filled(lanes.members.size, 0), pulls)
-  Lanes { groups: lanes, pulls, spacing }
-}
-
 fn Island.lane(self, axis: Size, zone: Zone) -> Size { @lanes[axis].groups.of_item[zone] }
 
-fn Island.at(self, axis: Size, zone: Zone) -> Int {
-  @lanes[axis].spacing.positions[@lane(axis, zone)]
-}
+fn Island.at(self, axis: Size, zone: Zone) -> Int { @spacings[axis].positions[@lane(axis, zone)] }
 
 fn Island.compact(edit self, edit effort: Effort) {
   for _ in 0..compacting_passes {
@@ -73,24 +46,24 @@ fn Island.compact(edit self, edit effort: Effort) {
 fn Island.separate(edit self, axis: Size, edit effort: Effort) {
   gaps = @lanes[axis].pulls + @facing_gaps(axis)
   fences = @fence_gaps(axis)
-  edit lanes = @lanes[axis]
-  lanes.spacing = Spacing.pushed_apart(lanes.spacing.positions, gaps)
+  edit spacing = @spacings[axis]
+  spacing = Spacing.pushed_apart(spacing.positions, gaps)
 
   // A fence is only for looks, so it gives way if lanes had to be moved apart through it, and
   // putting them back is impossible or has taken too long.
   limit = effort.limit(:fencing)
   for fence in fences {
-    if effort.is_within(limit) or @lanes[axis].spacing.slack(fence) >= 0 {
+    if effort.is_within(limit) or @spacings[axis].slack(fence) >= 0 {
       _ = @add(axis, fence, edit effort)
     }
   }
 
-  @lanes[axis].spacing.tighten(edit effort)
+  @spacings[axis].tighten(edit effort)
 }
 
 // Returns false if the gaps so far don't allow this one.
 fn Island.add(edit self, axis: Size, gap: Gap, edit effort: Effort) -> Bool {
-  edit spacing = @lanes[axis].spacing
+  edit spacing = @spacings[axis]
   earlier = spacing.pushes
   var fits = true
   spacing.add(gap) catch _ { fits = false }
@@ -132,7 +105,7 @@ fn Island.lane_bars(self, axis: Size) -> List<Bar> {
 
 // Goes along the axis, and returns a gap between each bar and those that it sees behind it.
 fn Island.sweep(self, axis: Size, bars: [Bar], least: Size) -> List<Gap> {
-  positions = @lanes[axis].spacing.positions
+  positions = @spacings[axis].positions
   var last_seen = sorted.SortedMap<Int, Size?>(), gaps = List<Gap>()
   for bar in bars.sorted_by(bar => (positions[bar.lane], Int(bar.kind))) {
     var previous: Size? = none

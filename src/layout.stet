@@ -4,8 +4,9 @@ import ./compass { Cell }
 import ./effort { Effort }
 import ./groups { Groups }
 import ./island { Spot }
+import ./lanes { Lanes }
 import ./shelves
-import ./spacing { Gap, Spacing }
+import ./spacing { Gap }
 import ./world { Exit }
 
 // `drawn` has the corridors and stairs, which mustn't contradict or collide.
@@ -16,15 +17,10 @@ pub fn place(
   effort: Effort = Effort(),
 ) -> List<Cell> {
   corridors = drawn.filter(exit => not exit.direction.is_stair())
-  islands = groups.linked(zone_count, corridors.map(exit => exit.ends()))
+  islands = Lanes(zone_count, drawn, :floor)
   var for_floors = effort, for_islands = effort
-  floors = island_floors(
-    islands,
-    drawn.filter(exit => exit.direction.is_stair()),
-    portals,
-    edit for_floors,
-  )
-  plans = island_plans(islands, corridors, edit for_islands)
+  floors = island_floors(islands, portals, edit for_floors)
+  plans = island_plans(islands.groups, corridors, edit for_islands)
 
   var cells = List.filled(zone_count, Cell { column: 0, row: 0, floor: 0 })
   for floor, sharing in List
@@ -35,7 +31,7 @@ pub fn place(
     for turn, index in largest_first {
       corner = packing.corners[turn]
       for member, spot in plans[index] {
-        cells[islands.members[index][member]] = Cell {
+        cells[islands.groups.members[index][member]] = Cell {
           column: corner.left + spot.column,
           row: corner.top + spot.row,
           floor,
@@ -88,31 +84,15 @@ fn extent_of(spots: [Spot]) -> shelves.Extent {
 }
 
 // In each part of the world that exits join, the first zone is on floor 0.
-fn island_floors(
-  islands: Groups,
-  stairs: [Exit],
-  portals: [Exit],
-  edit effort: Effort,
-) -> List<Int> {
-  count = islands.members.size
-  climbs = stairs.map(stair => {
-    upward = stair.facing_forward(:floor)
-    Gap {
-      before: islands.of_item[upward.from],
-      after: islands.of_item[upward.to],
-      least: 1,
-      strength: 1,
-    }
-  })
-
-  var heights = Spacing.pushed_apart(List.filled(count, 0), climbs)
+fn island_floors(islands: Lanes, portals: [Exit], edit effort: Effort) -> List<Int> {
+  var heights = islands.pushed_apart()
   var joined = graph.UnionFind.new()
-  for climb in climbs { _ = joined.union(climb.before, climb.after) }
+  for stair in islands.pulls { _ = joined.union(stair.before, stair.after) }
 
   // A portal that's the only link between two parts is a corridor that collided, so it keeps its
   // ends on one floor.
   for portal in portals {
-    (from, to) = (islands.of_item[portal.from], islands.of_item[portal.to])
+    (from, to) = (islands.groups.of_item[portal.from], islands.groups.of_item[portal.to])
     if not joined.union(from, to) { continue }
     for (before, after) in [(from, to), (to, from)] {
       heights.add(Gap { before, after, least: 0 }) catch _ {
@@ -122,8 +102,8 @@ fn island_floors(
   }
 
   heights.tighten(edit effort)
-  parts = groups.linked(count, heights.gaps.map(gap => (Int(gap.before), Int(gap.after))))
-  List.filled_by(count, index => {
+  parts = groups.linked(islands.count(), heights.gaps.map(gap => gap.ends()))
+  List.filled_by(islands.count(), index => {
     first = parts.members[parts.of_item[index]][0]
     heights.positions[index] - heights.positions[first]
   })

@@ -1,7 +1,7 @@
 // Decides which passages can't be drawn in their directions, and so become portals.
 import graph
 import ./compass { Axis, Direction }
-import ./groups
+import ./lanes { Lanes }
 import ./passages { Passage }
 import ./ramps
 import ./spacing { Gap, Spacing }
@@ -59,18 +59,8 @@ pub fn choose(zone_count: Size, passages: [Passage]) -> List<Reason?> {
 fn all_fit(zone_count: Size, exits: [Exit]) -> Bool {
   corridors = exits.filter(exit => not exit.direction.is_stair())
   sides = Set.of(corridors.flat_map(exit => [exit.way_out(), exit.reversed().way_out()]))
-  sides.size == 2 * corridors.size and Axis.all.all(axis => {
-    level = corridors.filter(exit => exit.direction.along(axis) == 0)
-    lane_of = groups.linked(zone_count, level.map(exit => exit.ends())).of_item
-    moves = exits.filter(exit => exit.direction.along(axis) != 0).map(exit => {
-      onward = exit.facing_forward(axis)
-      (Int(lane_of[onward.from]), Int(lane_of[onward.to]))
-    })
-
-    network = graph.Graph.from_edges(zone_count, moves) else panic("exits join known zones")
-    _ = network.reverse_toposort() catch _ { return false }
-    true
-  })
+  sides.size == 2 * corridors.size
+    and Axis.all.all(axis => Lanes(zone_count, exits, axis).can_be_ordered())
 }
 
 // Passages that could be portals in place of those that contradict the floors, with fewer exits.

@@ -7,6 +7,8 @@ import ./effort { Effort }
 // `after` has to be at least `least` beyond `before`. A gap with some strength pulls them together.
 pub data Gap { before: Size, after: Size, least: Size, strength: Size = 0 }
 
+pub fn Gap.ends(self) -> (Int, Int) { (@before, @after) }
+
 // The positions always satisfy all of the gaps.
 pub type Spacing {
   pub readonly positions: List<Int>,
@@ -35,7 +37,7 @@ pub fn Spacing.pushed_apart(take positions: List<Int>, gaps: [Gap]) -> Spacing {
   var spacing = Spacing(positions)
   for gap in gaps { spacing.record(gap) }
 
-  links = gaps.map(gap => (Int(gap.before), Int(gap.after)))
+  links = gaps.map(gap => gap.ends())
   network =
     graph.Graph.from_edges(spacing.positions.size, links) else panic("gaps join known items")
   last_first = network.reverse_toposort() catch _ { panic("the gaps form no ring") }

@@ -41,7 +41,7 @@ fn Island.untangle(edit self, edit effort: Effort) {
 }
 
 fn Island.settle(edit self, edit effort: Effort) {
-  for edit lanes in @lanes { lanes.spacing.tighten(edit effort) }
+  for edit spacing in @spacings { spacing.tighten(edit effort) }
 }
 
 // Breadth first, with each corridor as soon as both of its ends are known.
