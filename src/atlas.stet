@@ -1,8 +1,9 @@
 // All that's worked out about a world, ready to be drawn or reported.
 import ./compass { Cell }
+import ./geometry { Reason }
 import ./layout
 import ./passages { Passage }
-import ./portals { Reason }
+import ./portals
 import ./reach { Reach }
 import ./rules
 import ./world { Exit, World, Zone }

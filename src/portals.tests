@@ -1,5 +1,6 @@
+import graph
 import random
-import ./compass { Axis }
+import ./compass { Axis, Direction }
 import ./passages
 import ./samples { Row, world_from, world_of }
 import ./world { World }
@@ -73,7 +74,7 @@ test "the quick look finds just the worlds that need no portal" (rows: List<Row>
   for count in 0..=min(rows.size, 12) {
     world = world_from(rows[..count])
     exits = passages.pair_up(world.exits).map(way => way.exit)
-    expect all_fit(world.names.size, exits) == can_be_drawn(world.names.size, exits)
+    expect geometry.all_fit(world.names.size, exits) == can_be_drawn(world.names.size, exits)
   }
 }
 

@@ -1,8 +1,8 @@
 // An atlas's findings, in words.
 import ./atlas { Atlas }
 import ./compass
+import ./geometry { Reason }
 import ./marks
-import ./portals { Reason }
 import ./reach
 import ./world { Exit, World, Zone }
 

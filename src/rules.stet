@@ -1,8 +1,8 @@
 // The rules that a map has to keep, and the checks that hold each map to them. The searches that
 // choose portals and cells are free to change, since nothing here trusts them.
 import ./compass { Axis, Cell, Direction }
+import ./geometry { Reason }
 import ./passages { Passage }
-import ./portals { Reason }
 import ./world { Exit, Zone }
 
 // What each direction means. This doesn't read the table in compass, so it checks that too.
