@@ -13,6 +13,11 @@ pub fn Passage.exits(self) -> List<Exit> {
   if @is_two_way { [@exit, @exit.reversed()] } else { [@exit] }
 }
 
+// How many exits the passages at these indexes carry.
+pub fn count_exits(passages: [Passage], indexes: [Size]) -> Int {
+  indexes.sum(index => passages[index].exits().size)
+}
+
 pub fn pair_up(exits: Map<Exit, Int>) -> List<Passage> {
   // Each exit is in exactly one passage, and no passage adds an exit.
   claim every exit: Exit {

@@ -1,6 +1,6 @@
 // Decides which passages can't be drawn in their directions, and so become portals.
 import ./geometry { Geometry, Reason }
-import ./passages { Passage }
+import ./passages { Passage, count_exits }
 import ./ramps
 import ./trust
 import ./world { Exit }
@@ -11,74 +11,73 @@ const search_effort = 100_000_000
 // Admitting a passage takes about as long as this many pushes.
 const steps_to_admit = 50
 
-data Attempt { order: List<Size>, reasons: List<Reason?>, steps: Int }
+// What came of admitting the passages in one order.
+data Attempt { order: List<Size>, reasons: List<Reason?>, portal_exits: Int, steps: Int }
+
+// `ranking` has the most trusted passage first, and `steps` is for all of the attempts so far.
+type Search {
+  zone_count: Size,
+  passages: [Passage],
+  ranking: List<Size>,
+  best: Attempt,
+  steps: Int,
+}
 
 // Returns, for each passage, the reason that it's a portal, or none if it isn't one.
 //
 // Finding the fewest portals is NP-hard. This admits passages in order of trust, and then tries
-// moving to the back any that's blamed for more exits than it carries, and last any ramp.
+// moving some to the back, where they give way to all the rest.
 pub fn choose(zone_count: Size, passages: [Passage]) -> List<Reason?> {
   if geometry.all_fit(zone_count, passages.map(passage => passage.exit)) {
     return List.filled(passages.size, none)
   }
 
-  ranking = trust.ranking(zone_count, passages)
-  var best = admit_in_order(zone_count, passages, copy ranking)
-  var tried = Set<Size>(), effort = search_effort - best.steps
-  while effort > 0 {
-    suspect = most_blamed(passages, best, tried) else break
-    tried.add(suspect)
-    other =
-      admit_in_order(zone_count, passages, best.order.filter(index => index != suspect) + [suspect])
-    effort -= other.steps
-    if portal_exits(passages, other.reasons) < portal_exits(passages, best.reasons) { best = other }
-  }
-
-  // No one passage of a ramp frees any stair, so they have to move together.
-  ramp = ramp_to_give_up(zone_count, passages, ranking, best.reasons)
-  if not ramp.is_empty() {
-    other = admit_in_order(zone_count, passages, best.order.sorted_by(index => ramp.has(index)))
-    if portal_exits(passages, other.reasons) < portal_exits(passages, best.reasons) { best = other }
-  }
-
-  best.reasons
+  var search = Search(zone_count, passages)
+  search.demote_suspects()
+  search.demote_ramp()
+  search.best.reasons
 }
 
-// Passages that could be portals in place of those that contradict the floors, with fewer exits.
-fn ramp_to_give_up(
-  zone_count: Size,
-  passages: [Passage],
-  ranking: [Size],
-  reasons: [Reason?],
-) -> Set<Size> {
-  about_floors = reasons.map(reason => {
-    if reason is some(:contradiction(:floor, _)) { copy reason } else { none }
-  })
+fn Search.new(zone_count: Size, passages: [Passage]) -> Search {
+  ranking = trust.ranking(zone_count, passages)
+  best = admit_in_order(zone_count, passages, copy ranking)
+  Search { zone_count, passages, ranking, steps: best.steps, best }
+}
 
-  to_beat = portal_exits(passages, about_floors)
-  if to_beat == 0 { return Set() }
-  in_play = ranking.filter(index => reasons[index] is none or about_floors[index] is not none)
-  ramps.to_give_up(zone_count, passages, in_play, to_beat)
+// Admits some passages last, and keeps that order if fewer exits become portals.
+fn Search.demote(edit self, is_demoted: fn(Size) -> Bool) {
+  order = @best.order.filter(index => not is_demoted(index)) + @best.order.filter(is_demoted)
+  attempt = admit_in_order(@zone_count, @passages, order)
+  @steps += attempt.steps
+  if attempt.portal_exits < @best.portal_exits { @best = attempt }
+}
+
+// A suspect is a passage that's blamed for more exits than it carries. Each is tried alone.
+fn Search.demote_suspects(edit self) {
+  var tried = Set<Size>()
+  while @steps < search_effort {
+    suspect = most_blamed(@passages, @best, tried) else break
+    tried.add(suspect)
+    @demote(index => index == suspect)
+  }
+}
+
+// No one passage of a ramp frees any stair, so they have to move together. That can free only the
+// portals that contradict the floors, so the ramp needs fewer exits than those have.
+fn Search.demote_ramp(edit self) {
+  in_play = @ranking.filter(index => @best.reasons[index] is none | some(:contradiction(:floor, _)))
+  to_beat = count_exits(@passages, in_play.filter(index => @best.reasons[index] is not none))
+  ramp = ramps.cheapest_cut(@zone_count, @passages, in_play, to_beat) else return
+  @demote(index => ramp.has(index))
 }
 
 fn admit_in_order(zone_count: Size, passages: [Passage], take order: List<Size>) -> Attempt {
   var geometry = Geometry(zone_count, order.map(index => passages[index].exit))
   var reasons = List<Reason?>.filled(passages.size, none)
   for index in order { reasons[index] = geometry.admit(passages[index].exit) }
-  Attempt {
-    order,
-    reasons,
-    steps: steps_to_admit * (zone_count + passages.size) + geometry.pushes(),
-  }
-}
-
-fn portal_exits(passages: [Passage], reasons: [Reason?]) -> Int {
-  var total = 0
-  for index, passage in passages {
-    if reasons[index] is not none { total += passage.exits().size }
-  }
-
-  total
+  portal_exits = count_exits(passages, order.filter(index => reasons[index] is not none))
+  steps = steps_to_admit * (zone_count + passages.size) + geometry.pushes()
+  Attempt { order, reasons, portal_exits, steps }
 }
 
 // The passage whose removal might free the most exits beyond its own. Ties go to the least trusted.

@@ -117,9 +117,9 @@ test "of two ramps that are as narrow, the one with the later rows gives way" {
 fn ramp_lines(rows: Str) -> List<Int> {
   world = world_of(rows)
   ways = passages.pair_up(world.exits)
-  ramps.to_give_up(world.names.size, ways, List.filled_by(ways.size, index => Size(index)), 3)
-    .keys()
-    .map(index => world.line_of(ways[index].exit))
+  ranking = List.filled_by(ways.size, index => Size(index))
+  ramp = ramps.cheapest_cut(world.names.size, ways, ranking, 3) else return []
+  ramp.map(index => world.line_of(ways[index].exit))
 }
 
 type Side = Int where 1 <= it <= 8

@@ -1,20 +1,21 @@
 // Finds ramps, which are compass passages between floors that stairs say aren't level.
 import graph
 import ./groups
-import ./passages { Passage }
+import ./passages { Passage, count_exits }
 
 // Takes the passages in `ranking`, which has the most trusted first. Where corridors join a stair's
 // two ends, either the stair or some of them have to go. This returns the passages to give up, if
-// they have fewer exits than `to_beat`, and is otherwise empty.
+// they have fewer exits than `to_beat`.
 //
 // That's a minimum cut between the feet of those stairs and their heads, so it's never larger than
 // the ramp, nor than all of the stairs.
-pub fn to_give_up(
+pub fn cheapest_cut(
   zone_count: Size,
   passages: [Passage],
   ranking: [Size],
   to_beat: Size,
-) -> Set<Size> {
+) -> Set<Size>? {
+  if to_beat == 0 { return none }
   level = ranking.map(index => passages[index].exit).filter(exit => not exit.direction.is_stair())
   island_of = groups.linked(zone_count, level.map(exit => exit.ends())).of_item
   disputed = ranking.filter(index => {
@@ -42,7 +43,7 @@ pub fn to_give_up(
     Int(is_below[exit.from]) - Int(is_below[exit.to]) != exit.direction.floors
   })
 
-  if cut.sum(index => passages[index].exits().size) < to_beat { Set.of(cut) } else { Set() }
+  if count_exits(passages, cut) < to_beat { Set.of(cut) } else { none }
 }
 
 // A more trusted exit costs a little more, but that never adds up to one exit in a cut that's small
