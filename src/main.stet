@@ -5,6 +5,7 @@ import system
 import ./atlas
 import ./directions
 import ./journey { Journey, Request }
+import ./reading
 import ./report
 import ./svg
 import ./tidy
@@ -49,7 +50,7 @@ fn read_bytes(table: cli.FileOrDash) -> List<u8> {
 
 fn read_world(bytes: [u8]) -> world.World {
   text = bytes.utf8() else fail Failure { trouble: :bad_table, message: "the table isn't UTF-8" }
-  world.read_table(text) catch e { fail Failure { trouble: :bad_table, message: e.message } }
+  reading.read_table(text) catch e { fail Failure { trouble: :bad_table, message: e.message } }
 }
 
 fn find_zone(game: world.World, typed: Str) -> world.Zone {

@@ -1,6 +1,7 @@
 // Worlds for the tests.
 import random
 import ./compass { Direction }
+import ./reading
 import ./world { World }
 
 // Makes a world from rows such as "A n B; B e C". A = in place of the spaces adds the exit back, as
@@ -15,7 +16,7 @@ pub fn world_of(rows: Str) -> World {
     }
   }
 
-  world.read_table(text) catch e { panic("bad sample: {e.message}") }
+  reading.read_table(text) catch e { panic("bad sample: {e.message}") }
 }
 
 // There are few zones, so that generated exits often meet.
