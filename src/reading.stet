@@ -62,21 +62,30 @@ fn read_rows(text: Str) -> World {
   World(zones.keys(), exits)
 }
 
-// CSV takes all that's between two stray quotes, such as ditto marks, as one cell. With ditto marks
-// in three columns, the separators of the row that's lost are shared among several cells.
+// CSV takes all that's between two stray quotes, such as ditto marks, as one cell. So a row that
+// was swallowed leaves a line break inside a cell, and as many separators as it takes to write a
+// row.
 fn refuse_swallowed_row(rows: csv.Reader, column_count: Size, separator: csv.Separator) {
-  tall = rows.row.filter(cell => cell.has('\n') or cell.has('\r'))
-  most = tall.map(cell => count_of(separator, cell)).max() else return
-  hidden = if rows.row.any(cell => ends_at_ditto(cell, separator)) {
-    rows.row.sum(cell => count_of(separator, cell))
-  } else {
-    most
-  }
-
-  if hidden >= column_count - 1 {
+  if not rows.row.any(cell => has_line_break(cell)) { return }
+  separators_per_row = column_count - 1
+  if one_cell_may_hold_row(rows.row, separator, separators_per_row)
+      or cells_may_share_row(rows.row, separator, separators_per_row) {
     fail bad_line(rows.line, "a stray quote may have swallowed a row")
   }
 }
+
+fn one_cell_may_hold_row(cells: [Text], separator: csv.Separator, separators_per_row: Int) -> Bool {
+  cells.any(cell => has_line_break(cell) and count_of(separator, cell) >= separators_per_row)
+}
+
+// With ditto marks in three columns, the lost row's separators are shared among several cells. A
+// true note that ends with a separator can look the same, and it's meant to be refused too.
+fn cells_may_share_row(cells: [Text], separator: csv.Separator, separators_per_row: Int) -> Bool {
+  cells.any(cell => ends_at_ditto(cell, separator))
+    and cells.sum(cell => count_of(separator, cell)) >= separators_per_row
+}
+
+fn has_line_break(cell: Str) -> Bool { cell.has('\n') or cell.has('\r') }
 
 // Whether one of the quotes around this cell was typed with a separator on each side.
 fn ends_at_ditto(cell: Str, separator: csv.Separator) -> Bool {
