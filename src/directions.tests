@@ -1,6 +1,7 @@
 import ./atlas
 import ./journey { Request }
 import ./samples { world_of }
+import ./world { Zone }
 
 // The starting zone is the first.
 fn told(rows: Str, from: Str, to: Str, avoided: List<Text> = []) -> Text {

@@ -3,6 +3,7 @@ import cli
 import io
 import system
 import ./atlas
+import ./brief
 import ./directions
 import ./journey { Journey, Request }
 import ./reading
@@ -116,7 +117,7 @@ fn run(options: Options) {
   start = find_zone_or(game, options.start, 0)
   trip = read_request(options, game, start).map(request => journey.plan(game, request))
   output = if options.brief and trip is some(asked) {
-    "{directions.brief(game, start, asked)}\n"
+    "{brief.line(game, start, asked)}\n"
   } else {
     map = atlas.build(game, start)
     if options.report { as_text(map, trip) } else { svg.draw(map, options.title, trip) }

@@ -54,3 +54,28 @@ pub fn World.avoiding(self, avoided: Set<Zone>) -> World {
 
   World { names: @names, exits: @exits.filter((exit, _) => not avoided.has(exit.to)) }
 }
+
+// Each zone and direction that has more than one exit.
+pub fn World.forks(self) -> Set<(Zone, Direction)> {
+  claim every exit, _ in @exits {
+    if not result.has(exit.way_out()) { @is_only_exit(exit) }
+  }
+
+  var last_ends = Map<(Zone, Direction), Zone>(), forks = Set<(Zone, Direction)>()
+  for exit, _ in @exits { last_ends[exit.way_out()] = exit.to }
+  for exit, _ in @exits {
+    invariant every done, _ in @exits {
+      _rest.has(done) or last_ends.get(done.way_out()) == done.to or forks.has(done.way_out())
+    }
+
+    if last_ends.get(exit.way_out()) != exit.to { forks.add(exit.way_out()) }
+  }
+
+  forks
+}
+
+pub spec fn World.is_only_exit(self, exit: Exit) -> Bool {
+  every other, _ in @exits {
+    if other.from == exit.from and other.direction == exit.direction { other == exit }
+  }
+}
