@@ -1,13 +1,11 @@
 """Holds an atlas to the rules in NOTES.md, using nothing but the SVG and the table."""
 import collections
-import csv
 import math
-import os
-import subprocess
 import xml.etree.ElementTree as ET
 
 from check_findings import check_findings
-from table import OPPOSITE, STEPS, Table
+from program import run, write_table
+from table import OPPOSITE, STEPS, Table, reverse
 
 SVG = "{http://www.w3.org/2000/svg}"
 CAPTIONS = {
@@ -145,10 +143,10 @@ def check_corridors(picture, exits):
     shown, listed = [], set(exits.values())
     for group in picture.having("corridor"):
         lines = [int(line) for line in group.get("data-lines").split()]
-        start, way, end = exits[lines[0]]
-        back = [] if "one-way" in classes(group) else [(end, OPPOSITE[way], start)]
+        start, way, end = exit = exits[lines[0]]
+        back = [] if "one-way" in classes(group) else [reverse(exit)]
         assert [exits[line] for line in lines[1:]] == back, lines
-        assert bool(back) == ((end, OPPOSITE[way], start) in listed), lines
+        assert bool(back) == (reverse(exit) in listed), lines
         assert picture.floors[start] == picture.floors[end], lines
 
         points = route_of(group)
@@ -271,16 +269,6 @@ def check_layers(picture):
     layers = ["panel", "shade", "ring", "corridor", "arrowhead", "zone"]
     order = [layers.index((classes(part) or ["panel"])[0]) for part in picture.map]
     assert order == sorted(order)
-
-
-def write_table(rows):
-    with open("world.csv", "w", newline="", encoding="utf-8") as file:
-        csv.writer(file).writerows([("from", "direction", "to"), *rows])
-
-
-def run(*options):
-    command = [os.environ["PROGRAM"], "world.csv", *options]
-    return subprocess.run(command, check=True, timeout=120, stdout=subprocess.PIPE).stdout.decode()
 
 
 def draw_and_check(rows, start=None):

@@ -3,7 +3,8 @@ import collections
 import re
 
 from check_findings import check_same_below_map, counted, exit_words, read_report
-from check_picture import SVG, Picture, box_of, check_layers, classes, contains, edges_of, grown, run
+from check_picture import SVG, Picture, box_of, check_layers, classes, contains, edges_of, grown
+from program import run
 from table import links, reached, reverse
 
 ROLES = ["on-route", "to-blame"]

@@ -6,13 +6,13 @@ import sys
 sys.dont_write_bytecode = True
 from check_picture import draw_and_check
 from check_route import Request, ask_and_check, check_report
-from table import OPPOSITE, Table
+from table import OPPOSITE, Table, reverse
 
 rng = random.Random(1)
 
 
 def both_ways(passages):
-    rows = passages + [(end, OPPOSITE[way], start) for start, way, end in passages]
+    rows = passages + [reverse(exit) for exit in passages]
     rng.shuffle(rows)
     return rows
 

@@ -7,8 +7,9 @@ import unicodedata
 
 sys.dont_write_bytecode = True
 from check_findings import read_report
-from check_picture import draw_and_check, run, write_table
-from table import OPPOSITE
+from check_picture import draw_and_check
+from program import run, write_table
+from table import OPPOSITE, reverse
 
 INVISIBLE = (
     "\u00ad\u061c\u200b\u200e\u200f\u202a\u202b\u202c\u202d\u202e\u2060\u2066\u2067\u2068\u2069\ufeff"
@@ -45,7 +46,7 @@ NAMES = [
 ]
 for _ in range(60):
     rows = [(rng.choice(NAMES), rng.choice(list(OPPOSITE)), rng.choice(NAMES)) for _ in range(12)]
-    rows += [(end, OPPOSITE[way], start) for start, way, end in rows[:8]]
+    rows += [reverse(row) for row in rows[:8]]
     rows += [("", "", ""), (rng.choice(NAMES), "", ""), *rng.choices(rows, k=3)]
     rng.shuffle(rows)
     start = rng.choice([row[0] for row in rows if row[0]])

@@ -1,14 +1,13 @@
 #!/usr/bin/env python3
 """Draws the example and many made-up worlds with the built program, and checks each picture."""
-import csv
 import itertools
-import pathlib
 import random
 import sys
 
 sys.dont_write_bytecode = True
 import check_picture
 from table import OPPOSITE, STEPS, reverse
+from worlds import AWKWARD_NAMES, random_world, saltmarsh
 
 
 def draw_and_check(rows, start=None):
@@ -18,20 +17,16 @@ def draw_and_check(rows, start=None):
     return picture
 
 
-example = pathlib.Path(__file__).parent.parent / "examples" / "saltmarsh.csv"
-with open(example, newline="", encoding="utf-8") as file:
-    saltmarsh = [tuple(row) for row in csv.reader(file)][1:]
 for start in [None, "Castaway Isle", "Deep Lake", "Game Master's Office"]:
-    draw_and_check(saltmarsh, start)
+    draw_and_check(saltmarsh(), start)
 
 # Zones with no exits: alone, as the table's first, as the chosen start, and on a later row.
 draw_and_check([("Cave", "", "")])
 for start in [None, "Gate", "Pit", "Isle"]:
     draw_and_check([("Cave", "", ""), ("Gate", "down", "Pit"), ("Isle", "", ""), ("Pit", "", "")], start)
 
-names = ['</svg> & "Co"', "港の北の門と長い長い桟橋", "W" * 90, "Inn, upstairs", "]]> <!--"]
-for start in names:
-    draw_and_check([(name, "north", "Hub") for name in names] + [("Hub", "up", "Hub")], start)
+for start in AWKWARD_NAMES:
+    draw_and_check([(name, "north", "Hub") for name in AWKWARD_NAMES] + [("Hub", "up", "Hub")], start)
 
 
 def full_grid(width, height):
@@ -92,13 +87,10 @@ for seed in range(200):
 
 for seed in range(150):
     rng = random.Random(seed)
-    rows = []
-    for zone in range(1, rng.randrange(2, 150)):
-        for _ in range(rng.choice([1, 1, 1, 2])):
-            other, way = f"Z{rng.randrange(max(0, zone - 6), zone + 1)}", rng.choice(list(OPPOSITE))
-            rows.append((other, way, f"Z{zone}"))
-            if rng.random() < 0.8:
-                rows.append((f"Z{zone}", OPPOSITE[way], other))
+    rows = random_world(
+        rng, size=rng.randrange(2, 150), passage_counts=[1, 1, 1, 2], reach=6,
+        pick_rows=lambda both: both if rng.random() < 0.8 else both[:1],
+    )
     print("seed", seed)
     draw_and_check(rows)
 

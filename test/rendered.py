@@ -20,6 +20,7 @@ sys.dont_write_bytecode = True
 from check_picture import box_of, classes, contains, distance, draw_and_check, grown, route_of
 from check_route import Request, ask_and_check, tags_of
 from table import OPPOSITE, Table
+from worlds import random_world, saltmarsh
 
 ORANGE, SHADE, PANEL = "c26a00", "f4cdc5", "fbf8ef"
 START_BOX, STRANDED_BOX, NO_WAY_IN_BOX, PLAIN_BOX = "fff0b8", "fde9e5", "eeece6", "ffffff"
@@ -116,10 +117,8 @@ def highlight_looks(picture):
 
 
 def worlds():
-    example = pathlib.Path(__file__).parent.parent / "examples" / "saltmarsh.csv"
-    saltmarsh = [tuple(line.split(",")) for line in example.read_text("utf-8").splitlines()[1:]]
-    yield saltmarsh, None
-    yield saltmarsh, "Deep Lake"
+    yield saltmarsh(), None
+    yield saltmarsh(), "Deep Lake"
     yield [("Hub", way, way) for way in OPPOSITE] + [("Cave", "", "")], None
 
     # Three diagonals fill a gutter's tracks, and pass over the ends of the corridors that cross it.
@@ -129,11 +128,10 @@ def worlds():
 
     for seed in range(8):
         rng = random.Random(seed)
-        rows = []
-        for zone in range(1, 25):
-            for _ in range(rng.choice([1, 2])):
-                other, way = f"Z{rng.randrange(max(0, zone - 4), zone)}", rng.choice(list(OPPOSITE))
-                rows += [(other, way, f"Z{zone}"), (f"Z{zone}", OPPOSITE[way], other)][:rng.choice([1, 2])]
+        rows = random_world(
+            rng, size=25, passage_counts=[1, 2], reach=4,
+            pick_rows=lambda both: both[:rng.choice([1, 2])], self_exits=False,
+        )
         yield rows, f"Z{rng.randrange(25)}"
 
 

@@ -6,13 +6,14 @@ import sys
 sys.dont_write_bytecode = True
 from check_picture import draw_and_check
 from check_route import Request, ask_and_check
-from table import OPPOSITE, Table, reverse
+from table import Table
+from worlds import AWKWARD_NAMES, random_world
 
 # A route with no steps is the only finding.
 rows = [("Gate", "north", "Harbor"), ("Harbor", "south", "Gate")]
 ask_and_check(draw_and_check(rows), Table(rows), Request("Gate", "Gate"))
 
-names = ['</svg> & "Co"', "港の北の門と長い長い桟橋", "W" * 90, "Inn, upstairs", "]]> <!--"]
+names = AWKWARD_NAMES
 rows = [(here, "east", there) for here, there in zip(names, names[1:])]
 plain = draw_and_check(rows)
 for request in [Request(names[0], names[4]), Request(names[2], names[0]), Request(names[0], names[2], names[1::2])]:
@@ -21,11 +22,10 @@ for request in [Request(names[0], names[4]), Request(names[2], names[0]), Reques
 kinds = set()
 for seed in range(100):
     rng = random.Random(seed)
-    rows = []
-    for zone in range(1, rng.randrange(2, 40)):
-        for _ in range(rng.choice([1, 2, 3])):
-            exit = f"Z{rng.randrange(max(0, zone - 4), zone + 1)}", rng.choice(list(OPPOSITE)), f"Z{zone}"
-            rows += rng.sample([exit, reverse(exit)], rng.choice([1, 2]))
+    rows = random_world(
+        rng, size=rng.randrange(2, 40), passage_counts=[1, 2, 3], reach=4,
+        pick_rows=lambda both: rng.sample(both, rng.choice([1, 2])),
+    )
     rows += [("", "", ""), *rng.choices(rows, k=3)]
     rng.shuffle(rows)
     print("seed", seed)

@@ -3,12 +3,11 @@
 import itertools
 import os
 import random
-import subprocess
 import sys
 
 sys.dont_write_bytecode = True
-from check_picture import write_table
-from table import OPPOSITE, STEPS
+from program import run, write_table
+from table import OPPOSITE, STEPS, reverse
 
 COMPASS = list(STEPS)
 SQUARE = COMPASS[::2]
@@ -60,14 +59,13 @@ def shuffled(passages):
 
 
 def write_world(passages):
-    write_table(row for start, way, end in passages for row in [(start, way, end), (end, OPPOSITE[way], start)])
+    write_table(row for exit in passages for row in [exit, reverse(exit)])
 
 
 def timed(*options):
     """Returns what the program writes, and how many seconds of the processor's time it took."""
     before = os.times()
-    command = [os.environ["PROGRAM"], "world.csv", *options]
-    output = subprocess.run(command, check=True, timeout=100, stdout=subprocess.PIPE).stdout
+    output = run(*options, timeout=100)
     return output, sum(os.times()[2:4]) - sum(before[2:4])
 
 
@@ -80,7 +78,7 @@ def check(name, *options):
     output, seconds = timed(*options)
     print(f"{name}: {seconds:.1f} s")
     assert seconds <= LIMIT, f"{name} took {seconds:.0f} seconds"
-    assert b", 0 portals" in output, name
+    assert ", 0 portals" in output, name
     return output
 
 
