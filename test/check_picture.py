@@ -37,11 +37,11 @@ def grown(box, by):
     return box[0] - by, box[1] - by, box[2] + by, box[3] + by
 
 
-def points_of(polyline):
-    return [tuple(map(int, point.split(","))) for point in polyline.get("points").split()]
+def points_of(element):
+    return [tuple(map(int, point.split(","))) for point in element.get("points").split()]
 
 
-def route_of(corridor):
+def polyline_of(corridor):
     return points_of(corridor.find(SVG + "polyline[@class='way']"))
 
 
@@ -73,20 +73,20 @@ def touches(a, b, bounds, box):
     return meets_bounds and sides not in ({1}, {-1})
 
 
-def distance(point, route):
+def distance(point, polyline):
     def to_leg(a, b):
         along = sum((point[i] - a[i]) * (b[i] - a[i]) for i in (0, 1)) / math.dist(a, b) ** 2
         return math.dist(point, [a[i] + min(max(along, 0), 1) * (b[i] - a[i]) for i in (0, 1)])
-    return min(map(to_leg, route, route[1:]))
+    return min(map(to_leg, polyline, polyline[1:]))
 
 
 def bounds_of(points):
     return (*map(min, zip(*points)), *map(max, zip(*points)))
 
 
-def spread_along(route, count):
-    """This many points, at even distances along the route."""
-    legs = list(zip(route, route[1:]))
+def spread_along(polyline, count):
+    """This many points, at even distances along the polyline."""
+    legs = list(zip(polyline, polyline[1:]))
     step = sum(math.dist(a, b) for a, b in legs) / count
     gone = step / 2
     for a, b in legs:
@@ -94,6 +94,13 @@ def spread_along(route, count):
             yield [a[i] + (b[i] - a[i]) * gone / math.dist(a, b) for i in (0, 1)]
             gone += step
         gone -= math.dist(a, b)
+
+
+class Corridor(collections.namedtuple("Corridor", "lines points bounds")):
+    """`lines` are those of the table."""
+
+    def covers(self, point):
+        return distance(point, self.points) <= CASING / 2
 
 
 class Picture:
@@ -120,7 +127,7 @@ class Picture:
     def corridors(self, table):
         """Each corridor's first exit, and its line."""
         for group in self.having("corridor"):
-            yield table.exits[int(group.get("data-lines").split()[0])], route_of(group)
+            yield table.exits[int(group.get("data-lines").split()[0])], polyline_of(group)
 
     def portals(self):
         marks = [mark for mark in self.having("portal") if mark.tag == SVG + "a"]
@@ -149,7 +156,7 @@ def check_corridors(picture, exits):
         assert bool(back) == (reverse(exit) in listed), lines
         assert picture.floors[start] == picture.floors[end], lines
 
-        points = route_of(group)
+        points = polyline_of(group)
         assert points[0] == door(picture.boxes[start], STEPS[way]), lines
         assert points[-1] == door(picture.boxes[end], STEPS[OPPOSITE[way]]), lines
         for a, b in zip(points, points[1:]):
@@ -167,8 +174,8 @@ def check_tracks(picture):
     for along, across in [(0, 1), (1, 0)]:
         tracks = collections.defaultdict(list)
         for group in picture.having("corridor"):
-            route = route_of(group)
-            for a, b in zip(route, route[1:]):
+            polyline = polyline_of(group)
+            for a, b in zip(polyline, polyline[1:]):
                 if a[across] == b[across]:
                     tracks[a[across]].append((*sorted([a[along], b[along]]), group.get("data-lines")))
         for place in list(tracks):
@@ -177,33 +184,34 @@ def check_tracks(picture):
                 assert end < start or one == other, f"the corridors of lines {one} and {other} share a track"
 
 
-def check_in_view(picture):
-    """At least half of each corridor is clear of those drawn over it. This is slow on a large world."""
+def with_those_over(picture):
+    """Each corridor, and those near it that are drawn over it. This is slow on a large world."""
     over = []
     for group in reversed(picture.having("corridor")):
-        route = route_of(group)
-        bounds = grown(bounds_of(route), CASING)
-        near = [other for other, its_bounds in over if overlap(bounds, its_bounds)]
-        hidden = sum(any(distance(point, other) <= CASING / 2 for other in near) for point in spread_along(route, 20))
-        assert hidden <= 10, f"most of the corridor of lines {group.get('data-lines')} is hidden"
-        over.append((route, bounds))
+        points = polyline_of(group)
+        corridor = Corridor(group.get("data-lines"), points, bounds_of(points))
+        around = grown(corridor.bounds, CASING)
+        yield corridor, [other for other in over if overlap(around, other.bounds)]
+        over.append(corridor)
+
+
+def check_in_view(picture):
+    """At least half of each corridor is clear of all those drawn over it."""
+    for corridor, over in with_those_over(picture):
+        hidden = sum(any(other.covers(point) for other in over) for point in spread_along(corridor.points, 20))
+        assert hidden <= 10, f"most of the corridor of lines {corridor.lines} is hidden"
 
 
 def check_crossings(picture):
-    """Corridors meet only to cross, and none hides over a third of another. This is slow on a large world."""
-    over = []
-    for group in reversed(picture.having("corridor")):
-        route, lines = route_of(group), group.get("data-lines")
-        bounds = grown(bounds_of(route), CASING)
-        near = [(other, its_lines) for other, its_lines, its_bounds in over if overlap(bounds, its_bounds)]
-        points = list(spread_along(route, 60)) if near else []
-        for other, its_lines in near:
-            # A stretch that two lines share has to begin at a bend or an end of one of them.
-            nearest = min(distance(point, b) for a, b in [(route, other), (other, route)] for point in a)
-            assert nearest > CASING / 2, f"the corridors of lines {lines} and {its_lines} seem to join"
-            hidden = sum(distance(point, other) <= CASING / 2 for point in points)
-            assert hidden <= 20, f"the corridor of lines {its_lines} hides much of that of lines {lines}"
-        over.append((route, lines, bounds_of(route)))
+    """Corridors meet only to cross, and none hides over a third of another."""
+    for corridor, over in with_those_over(picture):
+        samples = list(spread_along(corridor.points, 60)) if over else []
+        for other in over:
+            # A stretch that two corridors share has to begin at a bend or an end of one of them.
+            is_joined = any(map(other.covers, corridor.points)) or any(map(corridor.covers, other.points))
+            assert not is_joined, f"the corridors of lines {corridor.lines} and {other.lines} seem to join"
+            hidden = sum(map(other.covers, samples))
+            assert hidden <= 20, f"the corridor of lines {other.lines} hides much of that of lines {corridor.lines}"
 
 
 def check_marks(picture, exits):
@@ -249,7 +257,7 @@ def check_arrowheads(picture, table):
     """Each one-way corridor has an arrowhead where it arrives, and there are no others."""
     one_way = set(table.one_way_exits())
     heads = [points_of(part) for part in picture.map if "arrowhead" in classes(part)]
-    assert sorted(heads) == sorted(route[-2:] for exit, route in picture.corridors(table) if exit in one_way)
+    assert sorted(heads) == sorted(polyline[-2:] for exit, polyline in picture.corridors(table) if exit in one_way)
 
 
 def check_shade(picture, table):
@@ -260,7 +268,7 @@ def check_shade(picture, table):
     assert sorted(patches) == sorted(grown(picture.boxes[name], 12) for name in stranded)
     strips = [points_of(shade) for shade in shades if shade.tag != SVG + "rect"]
     assert sorted(strips) == sorted(
-        route for (start, _, end), route in picture.corridors(table) if {start, end} <= stranded
+        polyline for (start, _, end), polyline in picture.corridors(table) if {start, end} <= stranded
     )
 
 

@@ -17,7 +17,7 @@ import subprocess
 import sys
 
 sys.dont_write_bytecode = True
-from check_picture import box_of, classes, contains, distance, draw_and_check, grown, route_of
+from check_picture import box_of, classes, contains, distance, draw_and_check, grown, polyline_of
 from check_route import Request, ask_and_check, tags_of
 from table import OPPOSITE, Table
 from worlds import random_world, saltmarsh
@@ -51,28 +51,29 @@ def beside(end, previous, back, aside):
     return [(end[0] + back * x + side * y, end[1] + back * y - side * x) for side in (aside, -aside)]
 
 
-def is_apart(point, routes, own=None):
+def is_apart(point, polylines, own=None):
     """Whether the point is clear of other corridors, and of their shade and arrowheads."""
-    return all(distance(point, route) > 14 for route in routes if route is not own)
+    return all(distance(point, polyline) > 14 for polyline in polylines if polyline is not own)
 
 
 def arrow_looks(picture, table):
     corridors, one_way = list(picture.corridors(table)), set(table.one_way_exits())
-    routes = [route for _, route in corridors]
-    for exit, route in corridors:
-        for end, previous, has_arrow in [(route[0], route[1], False), (route[-1], route[-2], exit in one_way)]:
+    polylines = [polyline for _, polyline in corridors]
+    for exit, polyline in corridors:
+        ends = [(polyline[0], polyline[1], False), (polyline[-1], polyline[-2], exit in one_way)]
+        for end, previous, has_arrow in ends:
             barbs = beside(end, previous, 6, 2.5) + beside(end, previous, 10, 4.5)
             if has_arrow:
                 yield from (Look("arrowhead", exit, point, ORANGE) for point in barbs)
             # An arrowhead narrows toward the zone that it points at.
             for point in beside(end, previous, 3, 4.5) if has_arrow else barbs:
-                if is_apart(point, routes, route):
+                if is_apart(point, polylines, polyline):
                     yield Look("tip" if has_arrow else "plain end", exit, point, ORANGE, False)
 
 
 def shade_looks(picture, table):
     corridors = list(picture.corridors(table))
-    routes = [route for _, route in corridors]
+    polylines = [polyline for _, polyline in corridors]
     for name, box in picture.boxes.items():
         is_stranded = name not in table.way_back
         fill = (
@@ -83,20 +84,20 @@ def shade_looks(picture, table):
         left, top, right, bottom = grown(box, 8)
         tags = [grown(box_of(tag), 1) for tag in tags_of(picture.zones[name])]
         for point in [(x, y) for x in (left + 35, right - 35) for y in (top, bottom)]:
-            if is_apart(point, routes) and not any(contains(tag, point * 2) for tag in tags):
+            if is_apart(point, polylines) and not any(contains(tag, point * 2) for tag in tags):
                 ground = SHADE if is_stranded else PANEL
                 yield Look(f"around a zone {ground}", name, point, ground)
 
-    for exit, route in corridors:
+    for exit, polyline in corridors:
         ground = PANEL if exit[0] in table.way_back else SHADE
-        for point in beside(route[0], route[1], 20, 3.5) + beside(route[0], route[1], 20, 9):
-            if len(route) == 2 and len(exit[1]) <= 5 and is_apart(point, routes, route):
+        for point in beside(polyline[0], polyline[1], 20, 3.5) + beside(polyline[0], polyline[1], 20, 9):
+            if len(polyline) == 2 and len(exit[1]) <= 5 and is_apart(point, polylines, polyline):
                 yield Look(f"along a corridor {ground}", exit, point, ground)
 
 
 def highlight_looks(picture):
     """This goes by the classes, which check_route.py holds to the table."""
-    routes = {group: route_of(group) for group in picture.having("corridor")}
+    polylines = {group: polyline_of(group) for group in picture.having("corridor")}
     for part in picture.map.iter():
         about, names = part.attrib, classes(part)
         color = ROUTE if {"on-route", "step", "from", "to"} & set(names) else AVOID if "avoid" in names else BLAME
@@ -105,14 +106,14 @@ def highlight_looks(picture):
             yield Look(f"tag {color}", about, (left + 2, top + 7), color)
         elif "ring" in names:
             point = int(part.get("x")) + 33, int(part.get("y")) + int(part.get("height"))
-            if is_apart(point, routes.values()):
+            if is_apart(point, polylines.values()):
                 yield Look(f"ring {color}", about, point, color)
         elif {"on-route", "to-blame"} & set(names) and "mark" in names:
             left, top, _, _ = box_of(part)
             yield Look(f"mark {color}", about, (left + 12, top), color)
         elif {"on-route", "to-blame"} & set(names):
-            for point in beside(*routes[part][:2], 13.5, 2):
-                if math.dist(*routes[part][:2]) > 30 and is_apart(point, routes.values(), routes[part]):
+            for point in beside(*polylines[part][:2], 13.5, 2):
+                if math.dist(*polylines[part][:2]) > 30 and is_apart(point, polylines.values(), polylines[part]):
                     yield Look(f"corridor {color}", about, point, color)
 
 
