@@ -1,5 +1,5 @@
 import ./corridors
-import ./samples { world_of }
+import ./samples { ladder, world_of }
 
 // Each corridor's line, in the table's order, once it has passed the checks.
 fn lines_of(rows: Str) -> List<List<Point>> {
@@ -21,22 +21,12 @@ test "a diagonal bends around a zone that can't move" {
 }
 
 test "two diagonals in one gutter don't hide each other" {
-  var rows = "A0 se B7; A1 se B8"
-  for at in 0..8 {
-    rows.add("; A{at} e A{at + 1}; B{at} e B{at + 1}; A{at} s B{at}")
-  }
-
-  lines = lines_of(rows)
+  lines = lines_of("A0 se B7; A1 se B8; {ladder(8)}")
   (first, second) = (lines[0], lines[1])
   expect first.size > 2 and second.size > 2 and (first[1].y - second[1].y).abs() >= 10
 }
 
 test "a fourth diagonal in a gutter has a track of its own too" {
-  var rows = "A0 se B7; A1 se B8; A2 se B9; A3 se B10"
-  for at in 0..10 {
-    rows.add("; A{at} e A{at + 1}; B{at} e B{at + 1}; A{at} s B{at}")
-  }
-
-  lines = lines_of(rows)
+  lines = lines_of("A0 se B7; A1 se B8; A2 se B9; A3 se B10; {ladder(10)}")
   expect Set.of(lines[..4].map(line => line[1].y)).size == 4
 }

@@ -19,6 +19,12 @@ pub fn world_of(rows: Str) -> World {
   reading.read_table(text) catch e { panic("bad sample: {e.message}") }
 }
 
+// Rows for two streets, A and B, that run east for this many corridors. Each corridor has a rung at
+// its west end.
+pub fn ladder(length: Int) -> Text {
+  List.filled_by(length, at => "A{at} e A{at + 1}; B{at} e B{at + 1}; A{at} s B{at}").join("; ")
+}
+
 // There are few zones, so that generated exits often meet.
 pub type Few = Int where 0 <= it < 9
 pub data Row { from: Few, direction: Direction, to: Few, is_two_way: Bool }
